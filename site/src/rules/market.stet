@@ -1,0 +1,97 @@
+// A day's puzzle: its stalls, its timetable and the words on its cart.
+import ./folding { Column, Crossing, Placement, Train }
+import ./words
+
+// A row of awnings, from the column `first` to the column `last`.
+pub data Stall { first: Column, last: Column, crossing: Crossing }
+
+// A word has to stay on the awnings, and have a letter on each side of the rails. If it could lie
+// beside the railway, no train would ever trouble it.
+pub fn Stall.holds(self, placement: Placement) -> Bool {
+  last_letter = placement.start + placement.word.size - 1
+  @first <= placement.start < @crossing.rails < last_letter <= @last
+}
+
+// Returns the place for a word that's closest to the wanted start, or none if it can't fit here.
+pub fn Stall.nearest(self, word: Str, wanted: Int) -> Placement? {
+  claim if result is some(found) { found.word == word and @holds(found) }
+  claim every start: Column {
+    if @holds(Placement { word, start }) {
+      result is some(found) and (found.start - wanted).abs() <= (start - wanted).abs()
+    }
+  }
+
+  lowest = max(@first, @crossing.rails + 2 - word.size)
+  highest = min(@last + 1 - word.size, @crossing.rails - 1)
+  if lowest > highest { return none }
+  Placement { word, start: wanted.clamp(lowest, highest) }
+}
+
+// Every way to lay a word here, from left to right.
+pub fn Stall.placements(self, word: Str) -> List<Placement> {
+  var found = List<Placement>()
+  for start in @first..=@last {
+    placement = Placement { word, start }
+    if @holds(placement) { found.push(placement) }
+  }
+
+  found
+}
+
+pub fn Stall.reading(self, placement: Placement, train: Train) -> Text {
+  placement.fold(@crossing.span(train)).reading()
+}
+
+pub fn Stall.survives(self, placement: Placement, train: Train) -> Bool {
+  words.is_word(@reading(placement, train))
+}
+
+pub fn Stall.survives_all(self, placement: Placement, trains: [Train]) -> Bool {
+  trains.all(train => @survives(placement, train))
+}
+
+// What someone proposes for a market. `answers` has a word for each stall.
+pub data Plan {
+  stalls: List<Stall>,
+  trains: List<Train>,
+  cart: List<Text>,
+  answers: List<Placement>,
+}
+
+pub type Market {
+  pub readonly stalls: List<Stall>,
+  pub readonly trains: List<Train>,
+  pub readonly cart: List<Text>,
+  pub readonly answers: List<Placement>,
+}
+  claim @stalls.size > 0 and @trains.size > 0 and @answers.size == @stalls.size
+  // Each train is wider than the one before it.
+  claim every i in 1..@trains.size { @trains[i - 1].width < @trains[i].width }
+  // Every row has a word on the cart that fits it and survives all of its trains.
+  claim every row, stall in @stalls {
+    @cart.has(@answers[row].word)
+      and stall.holds(@answers[row])
+      and stall.survives_all(@answers[row], @trains)
+  }
+  // No two rows need the same word, so they can all trade at once.
+  claim every row in 0..@answers.size {
+    every earlier in 0..row { @answers[earlier].word != @answers[row].word }
+  }
+
+// This is the only way to make a Market, so a puzzle that can't be solved is never shown.
+pub fn Market.checked(take plan: Plan) -> Market? {
+  Plan { stalls, trains, cart, answers } = take plan
+  if stalls.is_empty() or trains.is_empty() or answers.size != stalls.size { return none }
+  for i in 1..trains.size {
+    if trains[i - 1].width >= trains[i].width { return none }
+  }
+
+  for row, stall in stalls {
+    answer = answers[row]
+    if not cart.has(answer.word) or not stall.holds(answer) { return none }
+    if not stall.survives_all(answer, trains) { return none }
+    if answers[..row].any(earlier => earlier.word == answer.word) { return none }
+  }
+
+  Market { stalls, trains, cart, answers }
+}
