@@ -1,0 +1,41 @@
+import ./days { days }
+
+// Day 1 has three stalls, and its trains are one and two letters wide.
+fn opening_day(laid: [(Str, Int)]) -> Game {
+  var game = Game.new(days[0].market() else panic("day 1 has no market"))
+  for row, (word, start) in laid {
+    if not game.lay(word, row, start) { panic("{word} doesn't fit") }
+  }
+
+  game
+}
+
+test "an empty market takes nothing" {
+  game = opening_day([])
+  expect from_day(game) == 0 and most_from_day(game.market) == 9 and stars(game) == 0
+}
+
+test "a stall that fails one train still trades for the next" {
+  // SPOON reads SPON and then SON.
+  game = opening_day([("spoon", 4)])
+  expect game.market.trains.map(train => from_train(game, train)) == [0, 2]
+}
+
+test "a stall that trades for one train can still fail the next" {
+  // SPOON reads SOON and then OON.
+  game = opening_day([("spoon", 5)])
+  expect game.market.trains.map(train => from_train(game, train)) == [1, 0]
+}
+
+fn score(laid: [(Str, Int)]) -> (Int, Int) {
+  game = opening_day(laid)
+  (from_day(game), stars(game))
+}
+
+test "stars are given at a half, three quarters and all of the takings" {
+  expect score([("planet", 2), ("beard", 2)]) == (4, 0)
+  expect score([("planet", 2), ("beard", 3)]) == (5, 1)
+  expect score([("planet", 2), ("spoon", 4)]) == (6, 1)
+  expect score([("planet", 2), ("spoon", 4), ("beard", 5)]) == (7, 2)
+  expect score([("planet", 2), ("spoon", 4), ("beard", 3)]) == (9, 3)
+}
