@@ -1,0 +1,116 @@
+// Fairs are markets that are made up from a number, so there's no end to them, and a friend who has
+// the number gets the same one.
+import random { Rng }
+import ./folding { Column, Crossing, Placement, Train, column_count }
+import ./market { Market, Plan, Stall }
+import ./track
+import ./words
+
+const stall_count = 5
+const spare_count = 2
+const longest_word = 8
+
+// The rails keep to these columns, which leaves room for a word on either side.
+const leftmost_rails = 3
+const rightmost_rails = 7
+
+// Each of these has enough everyday words that fairs don't keep repeating them.
+const timetables: List<List<Train>> = [
+  [:milk, :local],
+  [:milk, :timber],
+  [:local, :timber],
+  [:local, :circus],
+  [:milk, :local, :timber],
+  [:local, :timber, :circus],
+]
+
+// The search only proposes a plan, and `Market.checked` decides whether it can be solved.
+pub fn market(number: Int) -> Market? {
+  var rng = random.new(number)
+  trains = timetables[rng.below(timetables.size)]
+  var stock = copy words.stock
+  rng.shuffle(edit stock)
+
+  var stalls = List<Stall>(), answers = List<Placement>(), endings = Set<Text>()
+  for crossing in track.crossings(winding_rails(edit rng)) {
+    whole_row = Stall { first: 0, last: column_count - 1, crossing }
+    answer = try find_answer(whole_row, trains, stock, endings)
+    endings.add(ending(whole_row, answer, trains))
+    stock.retain(word => word != answer.word)
+    stalls.push(trimmed(whole_row, answer, edit rng))
+    answers.push(answer)
+  }
+
+  cart = (answers.map(answer => answer.word) + find_spares(stalls, trains, stock)).sorted()
+  Market.checked(Plan { stalls, trains, cart, answers })
+}
+
+fn winding_rails(edit rng: Rng) -> List<Column> {
+  var column: Column = rng.between(leftmost_rails + 1, rightmost_rails - 1)
+  var step = if rng.chance(0.5) { 1 } else { -1 }
+  var rails = List<Column>()
+  for _ in 0..stall_count {
+    rails.push(column)
+    if rng.chance(0.35) { step = -step }
+    if not leftmost_rails <= column + step <= rightmost_rails { step = -step }
+    column += step
+  }
+
+  rails
+}
+
+// What the day's last train leaves of a word.
+fn ending(stall: Stall, placement: Placement, trains: [Train]) -> Text {
+  stall.reading(placement, trains[trains.size - 1])
+}
+
+// It's more fun to find a word that keeps both of its ends.
+fn folds_neatly(stall: Stall, placement: Placement, train: Train) -> Bool {
+  fold = placement.fold(stall.crossing.span(train))
+  not fold.left.is_empty() and not fold.right.is_empty() and words.is_everyday(fold.reading())
+}
+
+// Two answers never have the same ending, as BAILED and BAWLED would.
+fn find_answer(stall: Stall, trains: [Train], stock: [Text], endings: Set<Text>) -> Placement? {
+  for word in stock {
+    for placement in stall.placements(word) {
+      is_neat = trains.all(train => folds_neatly(stall, placement, train))
+      if is_neat and not endings.has(ending(stall, placement, trains)) { return placement }
+    }
+  }
+
+  none
+}
+
+// Takes a few awnings off the ends, but leaves the answer's, and room for the longest word.
+fn trimmed(stall: Stall, answer: Placement, edit rng: Rng) -> Stall {
+  spare_awnings = column_count - longest_word
+  room_on_right = column_count - answer.start - answer.word.size
+  from_left = rng.between(0, min(answer.start, stall.crossing.rails - 2).clamp(0, spare_awnings))
+  most_from_right = min(room_on_right, stall.last - stall.crossing.rails - 2)
+  from_right = rng.between(0, min(most_from_right, spare_awnings - from_left))
+  Stall { ..stall, first: from_left, last: stall.last - from_right }
+}
+
+// A good spare gets past the first train, but can't last the day on any stall.
+fn is_red_herring(word: Str, stalls: [Stall], trains: [Train]) -> Bool {
+  var is_tempting = false
+  for stall in stalls {
+    for placement in stall.placements(word) {
+      if stall.survives_all(placement, trains) { return false }
+      if folds_neatly(stall, placement, trains[0]) { is_tempting = true }
+    }
+  }
+
+  is_tempting
+}
+
+fn find_spares(stalls: [Stall], trains: [Train], stock: [Text]) -> List<Text> {
+  var spares = List<Text>()
+  for word in stock {
+    if spares.size == spare_count { break }
+    if is_red_herring(word, stalls, trains) { spares.push(word) }
+  }
+
+  spares
+}

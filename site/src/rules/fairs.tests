@@ -1,0 +1,72 @@
+// This reads a stall letter by letter, without the game's own folding.
+fn plain_reading(stall: Stall, placement: Placement, train: Train) -> Text {
+  // These are in half columns, so that a train of even width has a whole number for its middle.
+  lean = if stall.crossing.lean == :left { -1 } else { 1 }
+  middle = 2 * stall.crossing.rails + (if train.width % 2 == 0 { lean } else { 0 })
+  var reading = ""
+  for i, letter in placement.word.bytes {
+    if (2 * (placement.start + i) - middle).abs() > train.width { reading.push(letter) }
+  }
+
+  reading
+}
+
+fn check_fair(number: Int) {
+  fair = market(number) else panic("fair {number} has no market")
+  expect fair.stalls.size == 5 and Set.of(fair.cart).size == 7
+  for row, stall in fair.stalls {
+    for train in fair.trains {
+      expect words.is_everyday(plain_reading(stall, fair.answers[row], train))
+      span = stall.crossing.span(train)
+      expect stall.first <= span.first and span.end - 1 <= stall.last
+    }
+
+    for word in fair.cart { expect not stall.placements(word).is_empty() }
+    if row > 0 {
+      expect (stall.crossing.rails - fair.stalls[row - 1].crossing.rails).abs() == 1
+    }
+  }
+}
+
+test "any number makes a fair that everyday words can solve" (number: Int) { check_fair(number) }
+
+test "every date in 2027 makes a fair" {
+  set_time_limit(120s)
+  for month in 1..=12 {
+    for day in 1..=31 { check_fair(20270000 + month * 100 + day) }
+  }
+}
+
+test "a number always makes the same fair, and the next one makes another" {
+  expect market(7) == market(7)
+  expect market(7) != market(8)
+}
+
+// The rails turn back at their outermost columns, so a train only leans inward there.
+fn possible_crossings() -> Set<Crossing> {
+  var found = Set<Crossing>()
+  for number in 0..200 {
+    var rng = random.new(number)
+    for crossing in track.crossings(winding_rails(edit rng)) { found.add(crossing) }
+  }
+
+  found
+}
+
+// Each earlier stall uses up one word and one ending, so nine choices always leave one for the
+// last.
+test "each timetable has enough words, wherever the rails are" {
+  crossings = possible_crossings()
+  expect crossings.size == 8
+  for trains in timetables {
+    for crossing in crossings {
+      stall = Stall { first: 0, last: column_count - 1, crossing }
+      var stock = copy words.stock, endings = Set<Text>()
+      for _ in 0..2 * stall_count - 1 {
+        answer = find_answer(stall, trains, stock, endings) else panic("the words ran out")
+        endings.add(ending(stall, answer, trains))
+        stock.retain(word => word != answer.word)
+      }
+    }
+  }
+}
