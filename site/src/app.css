@@ -1,0 +1,88 @@
+.page {
+  display: flex;
+  flex-direction: column;
+  min-height: 100dvh;
+  background: radial-gradient(120% 90% at 60% 30%, #24503f, var(--green));
+  color: var(--paper);
+}
+
+.masthead {
+  display: flex;
+  align-items: center;
+  gap: 6px;
+  box-sizing: border-box;
+  width: 100%;
+  max-width: 1560px;
+  height: 64px;
+  margin: 0 auto;
+  padding: 0 24px;
+}
+
+h1 {
+  margin: 0 auto 0 0;
+  color: var(--brass);
+  font: 700 1.5rem / 1 var(--font-heading);
+  white-space: nowrap;
+}
+
+main {
+  flex: 1;
+  display: grid;
+  grid-template: "notice stage" auto "dock stage" 1fr / 320px minmax(0, 1fr);
+  align-items: start;
+  gap: 14px 20px;
+  box-sizing: border-box;
+  width: 100%;
+  max-width: 1560px;
+  margin: 0 auto;
+  padding: 0 24px 20px;
+}
+
+.stage { grid-area: stage; container-type: inline-size; }
+
+/* One unit of the picture is as large as the window allows, with the timetable beside the board. */
+.scene {
+  --timetable-width: max(300, var(--trains) * 116);
+  --u: min(
+    100cqw / (700 + var(--timetable-width)),
+    max(0.7px, (100dvh - 88px) / var(--board-height))
+  );
+  display: flex;
+  width: fit-content;
+  overflow: clip;
+  border-radius: 12px;
+  box-shadow: 0 10px 30px #0006;
+}
+
+.dock {
+  grid-area: dock;
+  display: grid;
+  gap: 14px;
+  padding: 18px;
+  border-radius: 12px;
+  background: var(--paper);
+  color: var(--ink);
+}
+
+@media (width < 900px) {
+  .masthead { height: 48px; padding: 0 6px 0 12px; gap: 0; }
+  h1 { font-size: 1.1rem; }
+
+  main {
+    grid-template: "notice" auto "stage" 1fr "dock" auto / minmax(0, 1fr);
+    gap: 0;
+    max-width: 620px;
+    padding: 0;
+  }
+
+  .scene { --u: calc(100cqw / 700); flex-direction: column-reverse; border-radius: 0; }
+
+  .dock {
+    position: sticky;
+    bottom: 0;
+    gap: 10px;
+    padding: 12px 10px;
+    border-radius: 14px 14px 0 0;
+    box-shadow: 0 -4px 14px #0004;
+  }
+}

@@ -1,0 +1,13 @@
+import test_tabs { BrowserTab, css }
+
+// Lays a word from the cart without dragging it. Stalls are counted from 1, as they are on the
+// page.
+pub fn lay(tab: BrowserTab, word: Str, stall: Int) {
+  tab.click(word)
+  tab.click("Lay {word} on stall {stall}")
+}
+
+// The letters of a laid word that some train will fold.
+pub fn hinged(tab: BrowserTab, word: Str) -> Text {
+  tab.texts(css("#laid-{word.lower_ascii()} .hinged")).join("")
+}

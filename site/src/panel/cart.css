@@ -1,0 +1,40 @@
+.cart {
+  display: flex;
+  flex-wrap: wrap;
+  gap: 9px 8px;
+  margin: 0;
+  padding: 0;
+  list-style: none;
+}
+
+.tag {
+  display: block;
+  padding: 9px 11px 8px;
+  border: 0;
+  border-radius: 5px;
+  background: #fffaf0;
+  box-shadow: 0 3px 0 #b98b4e, 0 0 0 1px #b98b4e;
+  color: var(--ink);
+  font: 700 1.02rem / 1.2 var(--font-heading);
+  letter-spacing: 0.07em;
+  cursor: grab;
+  touch-action: none;
+  user-select: none;
+  -webkit-user-select: none;
+  transition: translate 0.1s, background 0.1s;
+}
+
+.tag:hover { translate: 0 -2px; }
+.tag[aria-pressed="true"] { translate: 0 -4px; background: var(--brass); }
+
+.tag.is-laid {
+  background: transparent;
+  box-shadow: 0 0 0 1px #b98b4e88;
+  color: #7a6748;
+  cursor: pointer;
+}
+
+@media (width < 900px) {
+  .cart { justify-content: center; gap: 8px 6px; }
+  .tag { padding: 8px 8px 7px; font-size: 0.85rem; letter-spacing: 0.04em; }
+}

@@ -1,0 +1,23 @@
+// The day's words. One that's on a stall leaves its outline here, which takes it back.
+import ../state/play
+
+pub view Cart() {
+  <ul class="cart" aria-label="The word cart">
+    for word in play.game.market.cart {
+      name = word.upper_ascii()
+      is_laid = play.game.row_of(word) is not none
+      <li>
+        <button
+          id="cart-{word}"
+          class="plain tag"
+          class.is-laid={is_laid}
+          aria-label={if is_laid { "Take back {name}" } else { name }}
+          aria-pressed={if is_laid { none } else { play.in_hand == word }}
+          on.click={if is_laid { play.take_back(word) } else { play.pick_up(word) }}
+        >
+          {name}
+        </button>
+      </li>
+    }
+  </ul>
+}

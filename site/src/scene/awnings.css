@@ -1,0 +1,76 @@
+.frame, .word {
+  position: absolute;
+  left: calc(var(--x) * var(--u));
+  top: calc(var(--y) * var(--u));
+  display: flex;
+}
+
+.bay, .awning {
+  box-sizing: border-box;
+  width: calc(60 * var(--u));
+  height: calc(60 * var(--u));
+}
+
+.frame {
+  border-radius: calc(4 * var(--u));
+  box-shadow: 0 0 0 calc(2.5 * var(--u)) #8a6540, 0 calc(5 * var(--u)) calc(4 * var(--u)) #5b3d1b33;
+}
+
+.bay { background: #fffaf05c; }
+.bay + .bay { border-left: calc(2 * var(--u)) solid #8a654088; }
+.bay.hinged { background: color-mix(in srgb, var(--train) 26%, transparent); }
+
+.word {
+  border-radius: calc(4 * var(--u));
+  filter: drop-shadow(0 calc(5 * var(--u)) calc(2 * var(--u)) #3a240c55);
+  transition: left 0.13s ease-out, top 0.13s ease-out;
+  animation: unfurl 0.22s ease-out;
+}
+
+.stall-0 { --stripe: #cf4436; }
+.stall-1 { --stripe: #e5a11f; }
+.stall-2 { --stripe: #1f8f94; }
+.stall-3 { --stripe: #d85f8c; }
+.stall-4 { --stripe: #5d6fc0; }
+
+.awning {
+  position: relative;
+  display: grid;
+  place-items: center;
+  color: var(--ink);
+  background:
+    linear-gradient(#0000001f, transparent 22%, transparent 80%, #00000012),
+    var(--cloth, #fffaf0);
+  box-shadow: inset calc(-1.5 * var(--u)) 0 #00000024;
+  font: 700 calc(38 * var(--u)) / 1 var(--font-heading);
+}
+
+/* The scalloped valance. */
+.awning::after {
+  content: "";
+  position: absolute;
+  inset: calc(100% - 4 * var(--u)) 0 auto;
+  height: calc(13 * var(--u));
+  background: repeating-linear-gradient(90deg, var(--cloth, var(--stripe)) 0 25%, #fffaf0 0 50%);
+  mask:
+    linear-gradient(#000 45%, transparent 0),
+    radial-gradient(50% 55% at 50% 45%, #000 96%, transparent) 0 0 / 25% 100%;
+}
+
+.awning.hinged {
+  --cloth: var(--train);
+  color: #fff;
+}
+
+/* The train's width is written in the corner too, for those who can't tell the colors apart. */
+.awning.hinged::before {
+  content: attr(data-width);
+  position: absolute;
+  inset: calc(4 * var(--u)) auto auto calc(4 * var(--u));
+  font: 700 calc(12 * var(--u)) / 1 var(--font-sans);
+  opacity: 0.85;
+}
+
+@keyframes unfurl {
+  from { scale: 1 0.2; opacity: 0; }
+}

@@ -1,0 +1,43 @@
+.board {
+  position: relative;
+  flex: none;
+  width: calc(700 * var(--u));
+  height: calc(var(--board-height) * var(--u));
+  overflow: clip;
+  background: var(--sand);
+  user-select: none;
+  -webkit-user-select: none;
+}
+
+.laid { cursor: grab; touch-action: none; }
+.laid:focus-visible { outline: 3px solid var(--ink); outline-offset: 3px; }
+.laid.in-hand { translate: 0 calc(-8 * var(--u)); }
+
+.spot {
+  position: absolute;
+  left: calc(var(--x) * var(--u));
+  top: calc(var(--y) * var(--u));
+  display: grid;
+  place-items: center;
+  width: calc(var(--columns, 1) * 60 * var(--u));
+  height: calc(60 * var(--u));
+  min-height: 0;
+  padding: 0;
+  border-radius: calc(4 * var(--u));
+  cursor: pointer;
+}
+
+.nudge { color: #6b4a27; font-size: calc(28 * var(--u)); }
+.nudge:hover { color: var(--ink); background: #fffaf0aa; }
+
+.landing { outline: 3px dashed var(--brass-dark); outline-offset: 2px; background: #ffe9a833; }
+.landing:hover, .landing:focus-visible { outline: 3px solid var(--ink); background: #ffe9a877; }
+
+.landing span {
+  padding: 0.15em 0.8em;
+  border-radius: 1em;
+  background: var(--paper);
+  color: var(--ink);
+  font-size: max(12px, 16 * var(--u));
+  font-weight: 600;
+}
