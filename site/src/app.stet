@@ -1,6 +1,8 @@
 import ./panel/cart { Cart }
+import ./panel/controls { Controls }
 import ./scene/board { Board }
 import ./scene/geometry
+import ./scene/timetable { Timetable }
 import ./state/play
 
 view Page() {
@@ -14,9 +16,10 @@ view Page() {
           style.--trains={play.game.market.trains.size}
         >
           <Board/>
+          <Timetable/>
         </div>
       </div>
-      <section class="dock" aria-label="Your words"><Cart/></section>
+      <section class="dock" aria-label="Your words"><Cart/><Controls/></section>
     </main>
   </div>
 }

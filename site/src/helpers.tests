@@ -11,3 +11,10 @@ pub fn lay(tab: BrowserTab, word: Str, stall: Int) {
 pub fn hinged(tab: BrowserTab, word: Str) -> Text {
   tab.texts(css("#laid-{word.lower_ascii()} .hinged")).join("")
 }
+
+// These go along the timetable's rows.
+pub fn readings(tab: BrowserTab) -> List<Text> { tab.texts(css("td .reading")) }
+
+pub fn verdicts(tab: BrowserTab) -> List<Text> { tab.texts(css("td .verdict")) }
+
+pub fn run_trains(tab: BrowserTab) { tab.click("Run the trains") }

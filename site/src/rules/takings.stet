@@ -32,6 +32,15 @@ pub fn trades_all_day(game: Game, row: Int) -> Bool {
     and game.market.stalls[row].survives_all(placement, game.market.trains)
 }
 
+pub fn stalls_trading_all_day(game: Game) -> Int {
+  var count = 0
+  for row in 0..game.rows.size {
+    if trades_all_day(game, row) { count += 1 }
+  }
+
+  count
+}
+
 // Half of the possible takings earn one star, and three quarters earn two.
 pub fn stars(game: Game) -> Stars {
   claim (result == 3) == (every row in 0..game.rows.size { trades_all_day(game, row) })

@@ -5,6 +5,7 @@ import ../state/play
 import ./awnings { Frame, Word }
 import ./geometry { cell, column_left, row_top }
 import ./ground { Ground }
+import ./timetable { EntriesBelow }
 
 pub view Board() {
   <div id="board" class="board" role="group" aria-label="The market">
@@ -17,6 +18,7 @@ pub view Board() {
       placement = play.game.rows[row] else continue
       <LaidWord row={row} placement={placement}/>
     }
+    for row in 0..play.game.rows.size { <EntriesBelow row={row}/> }
     if play.in_hand is some(word) {
       for row in 0..play.game.rows.size { <Landing word={word} row={row}/> }
     }

@@ -1,0 +1,35 @@
+// The buttons below the cart, and the day's takings.
+import icons { Icon }
+import ../rules/takings
+import ../state/play
+import ../state/service
+import ./stars { StarRow }
+
+pub view Controls() {
+  <div class="outcome" role="status">
+    if service.has_result { <Result/> }
+  </div>
+  <div class="buttons">
+    <button class="primary" disabled={play.game.is_empty()} on.click={service.run_trains()}>
+      <Icon name={icons.train_front}/>
+      "Run the trains"
+    </button>
+  </div>
+}
+
+view Result() {
+  game = play.game
+  trading = takings.stalls_trading_all_day(game)
+
+  <div class="result">
+    <StarRow stars={takings.stars(game)}/>
+    <strong>"{takings.from_day(game)} of {takings.most_from_day(game.market)} coins"</strong>
+    <p>
+      if trading == game.rows.size {
+        "Every stall traded all day!"
+      } else {
+        "{trading} of {game.rows.size} stalls traded all day."
+      }
+    </p>
+  </div>
+}
