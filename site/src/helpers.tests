@@ -17,4 +17,7 @@ pub fn readings(tab: BrowserTab) -> List<Text> { tab.texts(css("td .reading")) }
 
 pub fn verdicts(tab: BrowserTab) -> List<Text> { tab.texts(css("td .verdict")) }
 
-pub fn run_trains(tab: BrowserTab) { tab.click("Run the trains") }
+pub fn run_trains(tab: BrowserTab) {
+  tab.click("Run the trains")
+  tab.click("Skip to the end")
+}

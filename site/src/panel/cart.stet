@@ -1,5 +1,6 @@
 // The day's words. One that's on a stall leaves its outline here, which takes it back.
 import ../state/play
+import ../state/service
 
 pub view Cart() {
   <ul class="cart" aria-label="The word cart">
@@ -11,6 +12,7 @@ pub view Cart() {
           id="cart-{word}"
           class="plain tag"
           class.is-laid={is_laid}
+          disabled={service.is_running}
           aria-label={if is_laid { "Take back {name}" } else { name }}
           aria-pressed={if is_laid { none } else { play.in_hand == word }}
           on.click={if is_laid { play.take_back(word) } else { play.pick_up(word) }}

@@ -9,10 +9,26 @@ pub view Controls() {
   <div class="outcome" role="status">
     if service.has_result { <Result/> }
   </div>
+  if service.train is some(train) {
+    <div class="result">
+      <span>"{train.time()} {train.title}"</span>
+      <strong>{service.coins_so_far().with_noun("coin", "coins")}</strong>
+    </div>
+  }
   <div class="buttons">
-    <button class="primary" disabled={play.game.is_empty()} on.click={service.run_trains()}>
-      <Icon name={icons.train_front}/>
-      "Run the trains"
+    // One button does both jobs, so that it keeps the focus.
+    <button
+      class="primary"
+      disabled={play.game.is_empty()}
+      on.click={if service.is_running { service.skip_to_end() } else { service.run_trains() }}
+    >
+      if service.is_running {
+        <Icon name={icons.fast_forward}/>
+        "Skip to the end"
+      } else {
+        <Icon name={icons.train_front}/>
+        "Run the trains"
+      }
     </button>
   </div>
 }

@@ -70,3 +70,18 @@ pub fn Game.lay_centered(edit self, word: Str, row: Int) -> Bool {
   stall = @market.stalls.get(row) else return false
   @lay(word, row, stall.crossing.rails - word.size / 2)
 }
+
+pub fn Game.slide(edit self, word: Str, step: Int) {
+  row = @row_of(word) else return
+  start = @rows[row]?.start else return
+  _ = @lay(word, row, start + step)
+}
+
+// Moves a word up or down to the nearest stall that has none.
+pub fn Game.move_to_bare_stall(edit self, word: Str, step: Int) {
+  var row = (@row_of(word) else return) + step
+  while 0 <= row < @rows.size {
+    if @rows[row] is none and @lay_centered(word, row) { return }
+    row += step
+  }
+}

@@ -43,7 +43,12 @@
     var(--cloth, #fffaf0);
   box-shadow: inset calc(-1.5 * var(--u)) 0 #00000024;
   font: 700 calc(38 * var(--u)) / 1 var(--font-heading);
+  transform-origin: 50% 0;
+  transition: transform 0.22s ease-in-out, opacity 0.22s ease-in, filter 0.3s;
 }
+
+.awning.folded { transform: perspective(calc(200 * var(--u))) rotateX(90deg); opacity: 0; }
+.word.shut .awning { filter: grayscale(1) brightness(0.72); }
 
 /* The scalloped valance. */
 .awning::after {

@@ -1,5 +1,5 @@
 // A stall's bare frame, and the lettered awnings that hang on it.
-import ../rules/folding { Placement, Train }
+import ../rules/folding { Placement, Span, Train }
 import ../rules/market { Market }
 import ./geometry { cell, column_left, row_top }
 
@@ -22,7 +22,7 @@ pub view Frame(market: Market, row: Int) {
   </div>
 }
 
-pub view Word(market: Market, row: Int, placement: Placement, ...div) {
+pub view Word(market: Market, row: Int, placement: Placement, folded: Span?, ...div) {
   <div
     class="word stall-{row}"
     style.--x={column_left(placement.start)}
@@ -34,6 +34,7 @@ pub view Word(market: Market, row: Int, placement: Placement, ...div) {
       <span
         class="awning train-{train?.name else "none"}"
         class.hinged={train is not none}
+        class.folded={folded is some(span) and span.has(placement.start + i)}
         data-width={train?.width}
       >
         "{Char(letter)}"

@@ -2,13 +2,22 @@
 import icons { Icon }
 import ../rules/folding { Placement }
 import ../state/play
+import ../state/service
 import ./awnings { Frame, Word }
 import ./geometry { cell, column_left, row_top }
 import ./ground { Ground }
+import ./placard { Placard }
+import ./rolling_stock { PassingTrain }
 import ./timetable { EntriesBelow }
 
 pub view Board() {
-  <div id="board" class="board" role="group" aria-label="The market">
+  <div
+    id="board"
+    class="board"
+    class.running={service.is_running}
+    role="group"
+    aria-label="The market"
+  >
     <Ground market={play.game.market}/>
     for row in 0..play.game.rows.size { <Frame market={play.game.market} row={row}/> }
 
@@ -22,6 +31,12 @@ pub view Board() {
     if play.in_hand is some(word) {
       for row in 0..play.game.rows.size { <Landing word={word} row={row}/> }
     }
+    if service.trip is some(trip) {
+      <PassingTrain market={play.game.market} trip={trip}/>
+      for row in 0..play.game.rows.size {
+        if trip.is_folding(row) { <Placard row={row} train={trip.train}/> }
+      }
+    }
   </div>
 }
 
@@ -30,14 +45,17 @@ view LaidWord(row: Int, placement: Placement) {
   live name = placement.word.upper_ascii()
   live stall = play.game.market.stalls[row]
   live starts = @stall.placements(@word).map(it => it.start)
+  live folded = service.folded_span(row)
+  live is_shut =
+    @folded is not none and service.train is some(train) and service.verdict(row, train) == 0
   live over_rails = @stall.crossing.rails - placement.start
 
   fn press(event: KeyEvent) {
     match event.key {
       "ArrowLeft" => play.slide(@word, -1)
       "ArrowRight" => play.slide(@word, 1)
-      "ArrowUp" => play.move_to_next_stall(@word, -1)
-      "ArrowDown" => play.move_to_next_stall(@word, 1)
+      "ArrowUp" => play.move_to_bare_stall(@word, -1)
+      "ArrowDown" => play.move_to_bare_stall(@word, 1)
       "Enter" | " " => play.pick_up(@word)
       "Delete" | "Backspace" => {
         Window.focus("cart-{@word}")
@@ -53,10 +71,13 @@ view LaidWord(row: Int, placement: Placement) {
     market={play.game.market}
     row={row}
     placement={placement}
+    folded={@folded}
     id="laid-{@word}"
     class="laid"
     class.in-hand={play.in_hand == @word}
+    class.shut={@is_shut}
     role="slider"
+    aria-disabled={service.is_running}
     tabindex="0"
     aria-label="{@name} on stall {row + 1}"
     aria-valuemin={@starts.first()}
@@ -66,6 +87,7 @@ view LaidWord(row: Int, placement: Placement) {
     on.keydown={press(event)}
     on.click={play.pick_up(@word)}
   />
+  if service.is_running { return }
   if @starts.has(placement.start - 1) {
     <Nudge
       row={row}

@@ -33,6 +33,8 @@ thead th:not(.sr-only) {
   line-height: 1.15;
 }
 
+.waiting { opacity: 0.45; }
+
 time { font: 700 1.15em / 1.15 var(--font-heading); }
 .title { font-size: 0.85em; font-weight: 600; }
 

@@ -30,7 +30,11 @@ pub view Timetable() {
 }
 
 view Heading(train: Train) {
-  <th scope="col" class="train-{train.name}">
+  <th
+    scope="col"
+    class="train-{train.name}"
+    class.waiting={service.is_running and service.train != train}
+  >
     <time>{train.time()}</time>
     <span class="title">{train.title}</span>
     <span class="gauge">

@@ -1,39 +1,33 @@
 // The market that's open, and what the player does to its stalls.
 import ../rules/days { days }
 import ../rules/game { Game }
+import ./service
 
 pub var game = Game.new(days[0].market() else panic("day 1 has no market"))
 
 // A word that's been chosen, and is waiting for a stall to be chosen too.
 pub var in_hand: Text? = none
 
+// Every move comes through here, so none can be made under a moving train.
+fn change(make_move: fn(edit Game)) {
+  if service.is_running { return }
+  @in_hand = none
+  make_move(edit @game)
+}
+
 pub fn pick_up(word: Str) {
-  @in_hand = if @in_hand == word { none } else { word }
+  @in_hand = if service.is_running or @in_hand == word { none } else { word }
 }
 
 pub fn let_go() { @in_hand = none }
 
 pub fn put_down(row: Int) {
-  word = @in_hand.take() else return
-  _ = @game.lay_centered(word, row)
+  word = copy @in_hand else return
+  change(it => { _ = it.lay_centered(word, row) })
 }
 
-pub fn take_back(word: Str) {
-  @in_hand = none
-  @game.take_back(word)
-}
+pub fn take_back(word: Str) { change(it => it.take_back(word)) }
 
-pub fn slide(word: Str, step: Int) {
-  row = @game.row_of(word) else return
-  placement = @game.rows[row] else return
-  _ = @game.lay(word, row, placement.start + step)
-}
+pub fn slide(word: Str, step: Int) { change(it => it.slide(word, step)) }
 
-// Moves a word up or down to the nearest bare stall.
-pub fn move_to_next_stall(word: Str, step: Int) {
-  var row = (@game.row_of(word) else return) + step
-  while 0 <= row < @game.rows.size {
-    if @game.rows[row] is none and @game.lay_centered(word, row) { return }
-    row += step
-  }
-}
+pub fn move_to_bare_stall(word: Str, step: Int) { change(it => it.move_to_bare_stall(word, step)) }

@@ -1,0 +1,81 @@
+import test_tabs { BrowserTab, becomes_true, css, open_tab, role, wait }
+import ../helpers { hinged, lay, verdicts }
+
+with test_tabs
+
+// PLANET will read PLANT and PLAT, and BEARD will read BERD and BRD.
+fn open_market() -> BrowserTab {
+  tab = open_tab("/")
+  tab.set_frame_rate(20)
+  lay(tab, "PLANET", 1)
+  tab.click("Slide PLANET left")
+  lay(tab, "BEARD", 3)
+  tab
+}
+
+fn showing(tab: BrowserTab, word: Str) -> Text {
+  tab.texts(css("#laid-{word} .awning:not(.folded)")).join("")
+}
+
+// Watches a whole day, and lists each thing that a word showed in turn.
+fn watch(tab: BrowserTab, word: Str) -> List<Text> {
+  var seen: List<Text> = [showing(tab, word)]
+  tab.click("Run the trains")
+  while tab.is_visible("Skip to the end") {
+    wait(100ms)
+    now = showing(tab, word)
+    if seen.last() != now { seen.push(now) }
+  }
+
+  seen
+}
+
+test "each train folds away just its own letters, and they all come back in order" {
+  expect watch(open_market(), "planet") == ["PLANET", "PLANT", "PLANET", "PLAT", "PLANET"]
+}
+
+test "a stall that's shut for one train is whole again for the next" {
+  tab = open_market()
+  expect watch(tab, "beard") == ["BEARD", "BERD", "BEARD", "BRD", "BEARD"]
+  expect tab.texts(css(".result strong")) == ["3 of 9 coins"] and tab.count(css(".shut")) == 0
+}
+
+test "a stall is judged as the train reaches it, and its sign shows the two ends together" {
+  tab = open_market()
+  tab.click("Run the trains")
+  expect tab.texts(css(".result strong")) == ["0 coins"]
+  wait(1s)
+  expect tab.is_visible(role(:img, "The 07:15 train"))
+  expect tab.texts(css(".placard .reading")) == ["PLANT"] and tab.texts(css(".coin")) == ["+1"]
+  expect verdicts(tab) == ["1 coin", "a word?", "a word?", "a word?"]
+  wait(700ms)
+  expect tab.texts(css(".placard.shuts .reading")) == ["BERD"]
+  expect tab.count(css("#laid-beard.shut")) == 1 and tab.count(css(".shut")) == 1
+
+  expect becomes_true(5s, () => tab.texts(css(".coin")) == ["+2"])
+  expect tab.is_visible(role(:img, "The 10:40 train"))
+  expect verdicts(tab) == ["1 coin", "2 coins", "shut", "a word?"]
+  expect tab.texts(css(".result strong")) == ["3 coins"]
+}
+
+test "nothing can be moved while a train is running" {
+  tab = open_market()
+  tab.click("Run the trains")
+  wait(1s)
+  tab.focus("PLANET on stall 1")
+  for key in ["right", "down", "enter", "delete"] { tab.press(key) }
+  expect tab.is_disabled("SPOON") and tab.count(css(".nudge, .landing")) == 0
+  tab.click("Skip to the end")
+  expect tab.is_visible("PLANET on stall 1") and hinged(tab, "PLANET") == "NE"
+}
+
+test "skipping ends the day at once, and no train turns up afterward" {
+  tab = open_market()
+  tab.click("Run the trains")
+  wait(1s)
+  tab.click("Skip to the end")
+  expect showing(tab, "planet") == "PLANET"
+  expect verdicts(tab) == ["1 coin", "2 coins", "shut", "shut"]
+  wait(4s)
+  expect tab.count(css(".passing")) == 0 and tab.texts(css(".result strong")) == ["3 of 9 coins"]
+}
