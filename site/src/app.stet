@@ -1,12 +1,20 @@
 import ./panel/cart { Cart }
 import ./panel/controls { Controls }
+import ./panel/loose_word { LooseWord }
 import ./scene/board { Board }
 import ./scene/geometry
 import ./scene/timetable { Timetable }
+import ./state/dragging
 import ./state/play
 
 view Page() {
-  <div class="page light" on.keydown.escape={play.let_go()}>
+  <div
+    class="page light"
+    on.keydown.escape={
+      dragging.cancel()
+      play.let_go()
+    }
+  >
     <header class="masthead"><h1>"The Railway Market"</h1></header>
     <main>
       <div class="stage">
@@ -19,7 +27,8 @@ view Page() {
           <Timetable/>
         </div>
       </div>
-      <section class="dock" aria-label="Your words"><Cart/><Controls/></section>
+      <section id="dock" class="dock" aria-label="Your words"><Cart/><Controls/></section>
     </main>
+    <LooseWord/>
   </div>
 }

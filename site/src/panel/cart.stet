@@ -1,4 +1,5 @@
 // The day's words. One that's on a stall leaves its outline here, which takes it back.
+import ../state/dragging
 import ../state/play
 import ../state/service
 
@@ -15,7 +16,14 @@ pub view Cart() {
           disabled={service.is_running}
           aria-label={if is_laid { "Take back {name}" } else { name }}
           aria-pressed={if is_laid { none } else { play.in_hand == word }}
-          on.click={if is_laid { play.take_back(word) } else { play.pick_up(word) }}
+          on.pointerdown={dragging.press(word, event)}
+          on.pointermove={dragging.move(event)}
+          on.pointerup={dragging.release(event)}
+          on.pointercancel={dragging.cancel()}
+          on.click={
+            if not dragging.is_click(event) { return }
+            if is_laid { play.take_back(word) } else { play.pick_up(word) }
+          }
         >
           {name}
         </button>

@@ -12,6 +12,7 @@
 .laid { cursor: grab; touch-action: none; }
 .running .laid { opacity: 1; cursor: default; touch-action: auto; }
 .laid:focus-visible { outline: 3px solid var(--ink); outline-offset: 3px; }
+.laid.leaving { opacity: 0.3; }
 .laid.in-hand { translate: 0 calc(-8 * var(--u)); }
 
 .spot {

@@ -1,6 +1,7 @@
 // The picture of the market, and the controls that lie over it.
 import icons { Icon }
 import ../rules/folding { Placement }
+import ../state/dragging
 import ../state/play
 import ../state/service
 import ./awnings { Frame, Word }
@@ -75,6 +76,7 @@ view LaidWord(row: Int, placement: Placement) {
     id="laid-{@word}"
     class="laid"
     class.in-hand={play.in_hand == @word}
+    class.leaving={dragging.loose?.word == @word}
     class.shut={@is_shut}
     role="slider"
     aria-disabled={service.is_running}
@@ -85,7 +87,11 @@ view LaidWord(row: Int, placement: Placement) {
     aria-valuenow={placement.start}
     aria-valuetext="Letter {@over_rails + 1}, {Char(@name[@over_rails])}, is over the rails"
     on.keydown={press(event)}
-    on.click={play.pick_up(@word)}
+    on.pointerdown={dragging.press(@word, event)}
+    on.pointermove={dragging.move(event)}
+    on.pointerup={dragging.release(event)}
+    on.pointercancel={dragging.cancel()}
+    on.click={if dragging.is_click(event) { play.pick_up(@word) }}
   />
   if service.is_running { return }
   if @starts.has(placement.start - 1) {

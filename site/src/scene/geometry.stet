@@ -17,6 +17,12 @@ pub fn row_middle(row: Int) -> Int { row_top(row) + cell / 2 }
 
 pub fn height(market: Market) -> Int { row_top(market.stalls.size) }
 
+// A row owns half of the aisle on each side of it. The answer may be beyond the market's rows.
+pub fn row_near(y: F64) -> Int? { ((y - F64(row_middle(0))) / F64(row_pitch)).round().to_int() }
+
+// The column whose left edge is nearest.
+pub fn column_near(x: F64) -> Int? { ((x - F64(margin)) / F64(cell)).round().to_int() }
+
 // A line that winds down the picture. It has an x for each row, and runs straight through the row.
 pub data Course { xs: List<Int> }
 

@@ -31,3 +31,5 @@ pub fn take_back(word: Str) { change(it => it.take_back(word)) }
 pub fn slide(word: Str, step: Int) { change(it => it.slide(word, step)) }
 
 pub fn move_to_bare_stall(word: Str, step: Int) { change(it => it.move_to_bare_stall(word, step)) }
+
+pub fn rearrange(next: Game) { change(it => it = next) }

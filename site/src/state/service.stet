@@ -4,6 +4,7 @@ import ../rules/folding { Placement, Span, Train }
 import ../rules/takings
 import ../scene/geometry
 import ../scene/journey { Journey }
+import ./dragging
 import ./play
 
 const units_a_second = 380.0
@@ -56,6 +57,7 @@ pub fn coins_so_far() -> Int {
 pub action run_trains() {
   skip if running
 
+  dragging.cancel()
   play.let_go()
   for next in copy play.game.market.trains { await drive(next) }
   finish()

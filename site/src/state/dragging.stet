@@ -1,0 +1,93 @@
+// Dragging a word from the cart, along a stall, to another stall, or off the market.
+import page
+import ../rules/game { Game }
+import ../scene/geometry
+import ./play
+import ./service
+
+// A press that moves fewer pixels than this is a click.
+const slack = 6.0
+
+// Each move is made afresh from `before`, so a word that's only passed over isn't knocked off its
+// stall.
+data Grip { word: Text, pointer: Int, from_x: F64, from_y: F64, before: Game }
+
+// A word that's being dragged and isn't over a stall. Its position is in the window's pixels.
+pub data Loose { word: Text, x: F64, y: F64 }
+
+var grip: Grip? = none
+pub var loose: Loose? = none
+
+// This stays true after the drop, since the browser then sends a click too.
+var has_moved = false
+
+// How far along the word it's being held, from 0 to 1.
+var held_at = 0.5
+
+pub fn is_click(event: PointerEvent) -> Bool { event.click_count == 0 or not @has_moved }
+
+pub fn press(word: Str, event: PointerEvent) {
+  if event.button != 0 or service.is_running or @grip is not none { return }
+  @has_moved = false
+  @grip = Grip {
+    word,
+    pointer: event.id,
+    from_x: event.client_x,
+    from_y: event.client_y,
+    before: play.game,
+  }
+}
+
+pub fn move(event: PointerEvent) {
+  held = @grip else return
+  if event.id != held.pointer { return }
+  if not @has_moved {
+    (dx, dy) = (event.client_x - held.from_x, event.client_y - held.from_y)
+    if dx.hypot(dy) < slack { return }
+    @has_moved = true
+    @held_at = (event.x - dx) / max(event.width, 1.0)
+  }
+
+  var next = copy held.before
+  is_on_stall = spot_under(event, held) is some((row, start)) and next.lay(held.word, row, start)
+  @loose = if is_on_stall {
+    none
+  } else {
+    Loose { word: held.word, x: event.client_x, y: event.client_y }
+  }
+
+  play.rearrange(next)
+}
+
+pub fn release(event: PointerEvent) {
+  if @grip?.pointer != event.id { return }
+  if @loose is some(dropped) { play.take_back(dropped.word) }
+  forget()
+}
+
+// Puts everything back as it was before the drag.
+pub fn cancel() {
+  held = @grip else return
+  if @has_moved { play.rearrange(held.before) }
+  forget()
+}
+
+pub fn forget() {
+  @grip = none
+  @loose = none
+}
+
+fn is_inside(box: page.Rect, event: PointerEvent) -> Bool {
+  0.0 <= event.client_x - box.x <= box.width and 0.0 <= event.client_y - box.y <= box.height
+}
+
+// Returns the row under the pointer, and the column that the word's first letter is nearest to.
+fn spot_under(event: PointerEvent, held: Grip) -> (Int, Int)? {
+  board = try page.rect("#board")
+
+  // On a phone, the cart lies over the bottom of the market.
+  if not is_inside(board, event) or is_inside(try page.rect("#dock"), event) { return none }
+  scale = F64(geometry.width) / board.width
+  word_left = (event.client_x - board.x) * scale - @held_at * F64(held.word.size * geometry.cell)
+  (try geometry.row_near((event.client_y - board.y) * scale), try geometry.column_near(word_left))
+}

@@ -1,0 +1,100 @@
+import test_tabs { BrowserTab, css, open_blank_tab, open_tab, wait }
+import ../helpers { hinged, lay, readings }
+
+with test_tabs
+
+// The middle of an awning, in pixels from the board's corner. Stalls are counted from 1.
+fn awning_at(tab: BrowserTab, stall: Int, column: Int) -> (F64, F64) {
+  scale = tab.bounding_box(css("#board")).width / 700.0
+  (F64(50 + 60 * column) * scale, F64(128 * stall - 14) * scale)
+}
+
+fn point_at_awning(tab: BrowserTab, stall: Int, column: Int) {
+  (x, y) = awning_at(tab, stall, column)
+  tab.point_at(css("#board"), x, y)
+}
+
+// BEARD is on the third stall, in the columns 4 to 8, and the pointer is holding its A.
+fn holding_beard() -> BrowserTab {
+  tab = open_tab("/")
+  tab.resize(1280, 800)
+  lay(tab, "SPOON", 2)
+  lay(tab, "BEARD", 3)
+  wait(1s)
+  point_at_awning(tab, 3, 6)
+  tab.pointer_down()
+  tab
+}
+
+test "a word is dragged from the cart to just the place where it's dropped" {
+  tab = open_tab("/")
+  tab.resize(1280, 800)
+  tab.hover("SPOON")
+  tab.pointer_down()
+  tab.point_at(css("h1"), 5.0, 5.0)
+  expect tab.texts(css(".loose")) == ["SPOON"]
+  point_at_awning(tab, 2, 6)
+  tab.pointer_up()
+  expect tab.is_visible("SPOON on stall 2") and hinged(tab, "SPOON") == "PO"
+  expect tab.count(css(".loose, .landing")) == 0
+}
+
+test "the readings follow a drag, which stops before the word would leave the rails" {
+  tab = holding_beard()
+  point_at_awning(tab, 3, 5)
+  expect readings(tab).has("BED")
+  point_at_awning(tab, 3, 10)
+  tab.pointer_up()
+  expect hinged(tab, "BEARD") == "BE" and tab.count(css(".landing")) == 0
+}
+
+test "a word that's passed over stays on its stall, and one that's dropped on doesn't" {
+  tab = holding_beard()
+  point_at_awning(tab, 2, 5)
+  expect not tab.is_visible("SPOON on stall 2")
+  point_at_awning(tab, 3, 6)
+  expect tab.is_visible("SPOON on stall 2")
+  point_at_awning(tab, 2, 5)
+  tab.pointer_up()
+  expect tab.is_visible("BEARD on stall 2") and tab.is_visible(css("#cart-spoon:not(.is-laid)"))
+}
+
+test "a word that's dropped off the market goes back to the cart" {
+  tab = holding_beard()
+  tab.point_at(css("#dock"), 5.0, 5.0)
+  tab.pointer_up()
+  expect not tab.is_visible("BEARD on stall 3") and tab.is_visible("SPOON on stall 2")
+}
+
+test "Escape calls a drag off, even if the pointer then goes on moving" {
+  tab = holding_beard()
+  point_at_awning(tab, 2, 5)
+  tab.press("escape")
+  point_at_awning(tab, 2, 6)
+  tab.pointer_up()
+  expect tab.is_visible("SPOON on stall 2") and tab.is_visible("BEARD on stall 3")
+  expect hinged(tab, "BEARD") == "EA"
+}
+
+test "a click after a drag is still a click" {
+  tab = holding_beard()
+  point_at_awning(tab, 3, 5)
+  tab.pointer_up()
+  tab.click("BEARD on stall 3")
+  expect tab.is_visible("Lay BEARD on stall 2")
+}
+
+test "a finger can slide a word on a phone" {
+  tab = open_blank_tab()
+  tab.add_touch_screen()
+  tab.resize(390, 800)
+  tab.visit("/")
+  tab.tap("BEARD")
+  tab.tap("Lay BEARD on stall 3")
+  wait(1s)
+  (x, y) = awning_at(tab, 3, 6)
+  tab.finger_down(css("#board"), x, y)
+  tab.finger_move(css("#board"), awning_at(tab, 3, 5).0, y)
+  tab.finger_up()
+  expect hinged(tab, "BEARD") == "AR"
+}
