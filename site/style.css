@@ -26,3 +26,7 @@ body { background: var(--green); }
 @media (prefers-reduced-motion: reduce) {
   *, ::before, ::after { animation: none !important; transition: none !important; }
 }
+
+dialog { background: var(--paper); color: var(--ink); }
+dialog > header { display: flex; align-items: center; justify-content: space-between; }
+dialog h2 { margin: 0; font: 700 1.4rem var(--font-heading); }

@@ -38,6 +38,24 @@ main {
   padding: 0 24px 20px;
 }
 
+.masthead button { color: var(--paper); }
+.masthead button:hover { background: #ffffff1f; }
+
+.notice { grid-area: notice; display: grid; gap: 4px; padding: 2px 2px 0; }
+.notice p { margin: 0; color: #d9e2cf; }
+.notice h2 { margin: 0; font: 700 1.55rem / 1.15 var(--font-heading); }
+
+.notice .label {
+  display: flex;
+  align-items: center;
+  gap: 10px;
+  color: var(--brass);
+  font-size: 0.85rem;
+  font-weight: 700;
+  letter-spacing: 0.08em;
+  text-transform: uppercase;
+}
+
 .stage { grid-area: stage; container-type: inline-size; }
 
 /* One unit of the picture is as large as the window allows, with the timetable beside the board. */
@@ -67,6 +85,12 @@ main {
 @media (width < 900px) {
   .masthead { height: 48px; padding: 0 6px 0 12px; gap: 0; }
   h1 { font-size: 1.1rem; }
+  .masthead button { padding: 0 10px; }
+  .masthead button span { position: absolute; clip-path: inset(50%); width: 1px; overflow: hidden; }
+
+  .notice { gap: 2px; padding: 0 12px 10px; font-size: 0.85rem; }
+  .notice h2 { font-size: 1.15rem; }
+  .notice .label { font-size: 0.72rem; }
 
   main {
     grid-template: "notice" auto "stage" 1fr "dock" auto / minmax(0, 1fr);

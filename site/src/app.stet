@@ -1,13 +1,19 @@
+import icons { Icon }
+import ./panel/calendar { Calendar }
 import ./panel/cart { Cart }
 import ./panel/controls { Controls }
 import ./panel/loose_word { LooseWord }
+import ./panel/stars { StarRow }
 import ./scene/board { Board }
 import ./scene/geometry
 import ./scene/timetable { Timetable }
 import ./state/dragging
 import ./state/play
+import ./state/progress
 
 view Page() {
+  var is_choosing = false
+
   <div
     class="page light"
     on.keydown.escape={
@@ -15,8 +21,18 @@ view Page() {
       play.let_go()
     }
   >
-    <header class="masthead"><h1>"The Railway Market"</h1></header>
+    <header class="masthead">
+      <h1>"The Railway Market"</h1>
+      <button class="ghost" on.click={@is_choosing = true}>
+        <Icon name={icons.calendar_days}/><span>"Markets"</span>
+      </button>
+    </header>
     <main>
+      <section class="notice">
+        <p class="label">{play.outing.label()}<StarRow stars={progress.best(play.outing)}/></p>
+        <h2>{play.outing.title()}</h2>
+        <p>{play.outing.advice()}</p>
+      </section>
       <div class="stage">
         <div
           class="scene"
@@ -30,5 +46,6 @@ view Page() {
       <section id="dock" class="dock" aria-label="Your words"><Cart/><Controls/></section>
     </main>
     <LooseWord/>
+    if @is_choosing { <Calendar on.close={@is_choosing = false}/> }
   </div>
 }

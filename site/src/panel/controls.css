@@ -16,11 +16,11 @@
 
 .buttons { display: flex; flex-wrap: wrap; gap: 8px; }
 .buttons button { flex: 1; min-height: 40px; }
-.buttons .primary { flex-basis: 100%; min-height: 48px; font-size: 1.05rem; }
+.buttons .main { flex-basis: 100%; min-height: 48px; font-size: 1.05rem; }
 
 @media (width < 900px) {
   .buttons { flex-wrap: nowrap; gap: 6px; }
   .buttons button { flex: none; min-height: 44px; }
-  .buttons .primary { flex: 1; min-height: 44px; font-size: 1rem; }
+  .buttons .main { flex: 1; min-height: 44px; font-size: 1rem; }
   .result { padding: 6px 12px; gap: 0 10px; }
 }

@@ -3,9 +3,12 @@ import icons { Icon }
 import ../rules/takings
 import ../state/play
 import ../state/service
+import ../state/travel
 import ./stars { StarRow }
 
 pub view Controls() {
+  live is_won = service.has_result and takings.stars(play.game) == 3
+
   <div class="outcome" role="status">
     if service.has_result { <Result/> }
   </div>
@@ -16,9 +19,12 @@ pub view Controls() {
     </div>
   }
   <div class="buttons">
+    if @is_won { <Onward/> }
+
     // One button does both jobs, so that it keeps the focus.
     <button
-      class="primary"
+      class="main"
+      class.primary={not @is_won}
       disabled={play.game.is_empty()}
       on.click={if service.is_running { service.skip_to_end() } else { service.run_trains() }}
     >
@@ -31,6 +37,16 @@ pub view Controls() {
       }
     </button>
   </div>
+}
+
+view Onward() {
+  if play.outing.next_day() is some(next) {
+    <a class="button primary main" href={next.href()}>"Next day"<Icon name={icons.arrow_right}/></a>
+  } else {
+    <button class="primary main" on.click={travel.go_to_any_fair()}>
+      "On to a fair"<Icon name={icons.arrow_right}/>
+    </button>
+  }
 }
 
 view Result() {

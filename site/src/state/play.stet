@@ -1,18 +1,29 @@
 // The market that's open, and what the player does to its stalls.
-import ../rules/days { days }
 import ../rules/game { Game }
+import ../rules/outings { Outing }
+import ./progress
 import ./service
+import ./travel
 
-pub var game = Game.new(days[0].market() else panic("day 1 has no market"))
+pub var outing = travel.destination()
+pub var game = progress.resume(@outing)
 
 // A word that's been chosen, and is waiting for a stall to be chosen too.
 pub var in_hand: Text? = none
+
+pub fn open(wanted: Outing) {
+  @outing = wanted
+  @game = progress.resume(wanted)
+  @in_hand = none
+}
 
 // Every move comes through here, so none can be made under a moving train.
 fn change(make_move: fn(edit Game)) {
   if service.is_running { return }
   @in_hand = none
+  before = copy @game.rows
   make_move(edit @game)
+  if @game.rows != before { progress.save(@outing, @game) }
 }
 
 pub fn pick_up(word: Str) {

@@ -6,6 +6,7 @@ import ../scene/geometry
 import ../scene/journey { Journey }
 import ./dragging
 import ./play
+import ./progress
 
 const units_a_second = 380.0
 
@@ -87,4 +88,12 @@ pub fn skip_to_end() {
 fn finish() {
   @trip = none
   @judged = play.game.rows
+  progress.save(play.outing, play.game, stars: takings.stars(play.game))
+}
+
+// Calls off the trains, for when the player leaves for another market.
+pub fn forget() {
+  run_trains.stop()
+  @trip = none
+  @judged = []
 }

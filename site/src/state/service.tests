@@ -7,8 +7,6 @@ with test_tabs
 fn open_market() -> BrowserTab {
   tab = open_tab("/")
   tab.set_frame_rate(20)
-  lay(tab, "PLANET", 1)
-  tab.click("Slide PLANET left")
   lay(tab, "BEARD", 3)
   tab
 }

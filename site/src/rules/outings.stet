@@ -1,0 +1,82 @@
+// Which market to go to: one of the days, counted from 1, or a fair.
+import time
+import ./days { days }
+import ./fairs
+import ./game { Game }
+
+pub type Outing = day(Int) | fair(Int)
+
+// Takes the parts of an address such as ?day=3 or ?fair=1234.
+pub fn Outing.from_query(day: Text?, fair: Text?) -> Outing? {
+  if day?.parse_digits(10) is some(number) and 1 <= number <= days.size { return :day(number) }
+  :fair(try fair?.parse_digits(10))
+}
+
+pub fn Outing.href(self) -> Href {
+  match self {
+    :day(number) => "?day={number}"
+    :fair(number) => "?fair={number}"
+  }
+}
+
+// A date's fair is numbered by its digits, as in 20270109.
+pub fn fair_of(date: time.Date) -> Outing {
+  :fair(date.year * 10_000 + date.month * 100 + date.day)
+}
+
+fn date_of_fair(number: Int) -> time.Date? {
+  if number < 2000_00_00 { return none }
+  time.Date.parse(
+    "{number / 10_000}-{(number / 100 % 100).zero_pad(2)}-{(number % 100).zero_pad(2)}"
+  )
+}
+
+const months: List<Text> = [
+  "January", "February", "March", "April", "May", "June", "July", "August", "September", "October",
+  "November", "December",
+]
+
+pub fn Outing.label(self) -> Text {
+  match self {
+    :day(number) => "Day {number} of {days.size}"
+    :fair(number) => if date_of_fair(number) is none { "Travelling fair" } else { "Daily fair" }
+  }
+}
+
+pub fn Outing.title(self) -> Text {
+  match self {
+    :day(number) => days[number - 1].title
+    :fair(number) => {
+      date = date_of_fair(number) else return "Fair no. {number}"
+      "{date.day} {months[date.month - 1]} {date.year}"
+    }
+  }
+}
+
+pub fn Outing.advice(self) -> Text {
+  match self {
+    :day(number) => days[number - 1].advice
+    :fair(_) => "Five of these seven words can last the day. Send a friend this page's address, and they'll get the same fair."
+  }
+}
+
+// The very first market opens with one stall laid, as an example.
+pub fn Outing.new_game(self) -> Game {
+  market = match self {
+    :day(number) => days[number - 1].market()
+    :fair(number) => fairs.market(number)
+  }
+
+  var game = Game.new(market else panic("{@title()} has no solution"))
+  if self == :day(1) {
+    example = copy game.market.answers[0]
+    _ = game.lay(example.word, 0, example.start)
+  }
+
+  game
+}
+
+// The day that follows this one. After the last, there are only fairs.
+pub fn Outing.next_day(self) -> Outing? {
+  if self is :day(number) and number < days.size { :day(number + 1) } else { none }
+}

@@ -1,0 +1,35 @@
+// The address says which market is open, so Back works and a fair can be shared.
+import router
+import time
+import ../rules/outings { Outing }
+import ./dragging
+import ./play
+import ./progress
+import ./service
+
+const fair_count = 99_999
+
+pub fn todays_fair() -> Outing {
+  outings.fair_of(time.date(Clock.now() + 1m * Window.utc_offset_minutes()))
+}
+
+// An address that names no market leads to where the player left off.
+pub fn destination() -> Outing {
+  Outing.from_query(router.query("day"), router.query("fair"))
+    else progress.first_unfinished_day()
+    else todays_fair()
+}
+
+task follow_address {
+  restart on router.url
+
+  wanted = destination()
+  if wanted == play.outing { return }
+  dragging.forget()
+  service.forget()
+  play.open(wanted)
+}
+
+pub fn go_to_any_fair() {
+  router.push(Outing.fair(1 + Random.below(fair_count)).href())
+}

@@ -1,0 +1,98 @@
+import test_tabs { BrowserTab, css, open_tab, wait }
+import ../helpers { hinged, lay, readings, run_trains, verdicts }
+
+with test_tabs
+
+fn win_opening_day(tab: BrowserTab) {
+  lay(tab, "SPOON", 2)
+  tab.click("Slide SPOON right")
+  lay(tab, "BEARD", 3)
+  tab.click("Slide BEARD left")
+  run_trains(tab)
+}
+
+fn title(tab: BrowserTab) -> Text { tab.texts(css(".notice h2")).join("") }
+
+test "winning a day offers the next, which is also where the page then opens" {
+  tab = open_tab("/")
+  expect readings(tab) == ["PLANT", "PLAT"] and not tab.is_visible("Next day")
+  win_opening_day(tab)
+  expect tab.is_visible("9 of 9 coins") and tab.is_visible("Every stall traded all day!")
+  tab.click("Next day")
+  expect title(tab) == "Round the bend" and tab.count(css(".result, .word")) == 0
+  expect tab.texts(css(".tag")) == ["CASTLE", "FLOUR", "GAMBLE", "PETAL"]
+  tab.visit("/")
+  expect title(tab) == "Round the bend"
+}
+
+test "each market keeps its words through a reload" {
+  tab = open_tab("/?day=3")
+  lay(tab, "MARKET", 1)
+  tab.click("Slide MARKET right")
+  tab.visit("/?day=1")
+  tab.click("Take back PLANET")
+  tab.reload()
+  expect tab.count(css(".word")) == 0
+  tab.visit("/?day=3")
+  expect tab.is_visible("MARKET on stall 1") and hinged(tab, "MARKET") == "ARK"
+}
+
+test "the list of markets shows the best stars, and not the latest" {
+  tab = open_tab("/?day=1")
+  win_opening_day(tab)
+  tab.click("Take back BEARD")
+  run_trains(tab)
+  expect tab.is_visible("6 of 9 coins")
+  tab.click("Markets")
+  expect tab.is_visible("Day 1: Opening day, 3 of 3 stars")
+  tab.click("Day 12: The grand market, 0 of 3 stars")
+  expect tab.count(css("dialog")) == 0
+  expect tab.texts(css("thead time")) == ["07:15", "10:40", "14:20", "18:05"]
+}
+
+test "leaving a market while a train is in it calls the train off" {
+  tab = open_tab("/?day=1")
+  tab.click("Run the trains")
+  wait(1s)
+  tab.click("Markets")
+  tab.click("Day 5: Word gets around, 0 of 3 stars")
+  wait(8s)
+  expect tab.count(css(".passing, .result")) == 0
+  tab.back()
+  expect title(tab) == "Opening day" and verdicts(tab) == ["a word?", "a word?"]
+}
+
+test "a fair's address gives someone else the same fair" {
+  tab = open_tab("/")
+  tab.click("Markets")
+  tab.click("Travelling fair")
+  expect title(tab).starts_with("Fair no. ") and tab.count(css(".tag")) == 7
+  friend = open_tab(tab.address(), browser: "friend")
+  expect friend.texts(css(".tag")) == tab.texts(css(".tag"))
+}
+
+test "a mistyped address opens the first day" {
+  expect title(open_tab("/?day=99&fair=x")) == "Opening day"
+}
+
+test "two tabs keep each other's progress" {
+  first = open_tab("/?day=1")
+  second = open_tab("/?day=2")
+  win_opening_day(first)
+  lay(second, "FLOUR", 1)
+  first.visit("/")
+  expect title(first) == "Round the bend" and first.is_visible("FLOUR on stall 1")
+}
+
+test "saved words that break the rules are left on the cart" {
+  tab = open_tab("/?day=2")
+  words = `{"word":"planet","row":0,"start":1},{"word":"flour","row":9,"start":1}`
+  off_the_rails = `{"word":"petal","row":1,"start":-99}`
+  tab.store(
+    :local,
+    "railway-market",
+    `{"markets":{"day 2":{"words":[` + "{words},{off_the_rails}]}}}",
+  )
+  tab.reload()
+  expect tab.count(css(".word")) == 1 and hinged(tab, "PETAL") == "TA"
+}
