@@ -27,6 +27,11 @@ body { background: var(--green); }
   *, ::before, ::after { animation: none !important; transition: none !important; }
 }
 
+/* On a phone, the cart takes the corner that toasts would use. */
+@media (width < 900px) {
+  .toasts { --toasts-inset: 8px 8px auto auto; }
+}
+
 dialog { background: var(--paper); color: var(--ink); }
 dialog > header { display: flex; align-items: center; justify-content: space-between; }
 dialog h2 { margin: 0; font: 700 1.4rem var(--font-heading); }

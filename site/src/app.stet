@@ -1,4 +1,5 @@
 import icons { Icon }
+import widgets/toasts
 import ./panel/calendar { Calendar }
 import ./panel/cart { Cart }
 import ./panel/controls { Controls }
@@ -46,6 +47,7 @@ view Page() {
       <section id="dock" class="dock" aria-label="Your words"><Cart/><Controls/></section>
     </main>
     <LooseWord/>
+    <toasts.ToastList/>
     if @is_choosing { <Calendar on.close={@is_choosing = false}/> }
   </div>
 }

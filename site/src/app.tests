@@ -51,3 +51,13 @@ test "the keys alone can lay a word, slide it, move it and take it back" {
   tab.press("delete")
   expect tab.is_focused("BEARD") and not tab.is_visible("BEARD on stall 3")
 }
+
+test "a word can be slid to either edge of the market" {
+  tab = open_tab("/?day=12")
+  lay(tab, "SINGLES", 2)
+  for _ in 0..9 { tab.press("left") }
+  expect hinged(tab, "SINGLES") == "GLES" and not tab.is_visible("Slide SINGLES left")
+  lay(tab, "STREWING", 5)
+  for _ in 0..9 { tab.press("right") }
+  expect hinged(tab, "STREWING") == "STRE" and not tab.is_visible("Slide STREWING right")
+}

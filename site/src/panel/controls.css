@@ -1,3 +1,4 @@
+.outcome { display: grid; gap: 8px; }
 .outcome:empty { position: absolute; }
 
 .result {
@@ -13,6 +14,9 @@
 .result > :global(.stars) { font-size: 1.5rem; }
 .result strong { font: 700 1.05rem var(--font-heading); text-align: right; }
 .result p { grid-column: 1 / -1; margin: 0; }
+
+.hint { display: flex; align-items: center; gap: 8px; margin: 0; }
+.hint :global(svg) { flex: none; color: var(--brass-dark); }
 
 .buttons { display: flex; flex-wrap: wrap; gap: 8px; }
 .buttons button { flex: 1; min-height: 40px; }

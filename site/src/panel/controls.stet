@@ -11,6 +11,7 @@ pub view Controls() {
 
   <div class="outcome" role="status">
     if service.has_result { <Result/> }
+    if play.hint_text is some(text) { <p class="hint"><Icon name={icons.lightbulb}/>{text}</p> }
   </div>
   if service.train is some(train) {
     <div class="result">
@@ -36,6 +37,18 @@ pub view Controls() {
         "Run the trains"
       }
     </button>
+    if not @is_won {
+      <button class="minor" disabled={service.is_running} on.click={play.give_hint()}>
+        <Icon name={icons.lightbulb}/><span>"Hint"</span>
+      </button>
+      <button
+        class="minor"
+        disabled={service.is_running or play.game.is_empty()}
+        on.click={play.clear()}
+      >
+        <Icon name={icons.eraser}/><span>"Clear"</span>
+      </button>
+    }
   </div>
 }
 

@@ -94,7 +94,7 @@ view LaidWord(row: Int, placement: Placement) {
     on.click={if dragging.is_click(event) { play.pick_up(@word) }}
   />
   if service.is_running { return }
-  if @starts.has(placement.start - 1) {
+  if @starts.first() != placement.start {
     <Nudge
       row={row}
       column={placement.start - 1}
@@ -104,7 +104,7 @@ view LaidWord(row: Int, placement: Placement) {
       <Icon name={icons.chevron_left}/>
     </Nudge>
   }
-  if @starts.has(placement.start + 1) {
+  if @starts.last() != placement.start {
     <Nudge
       row={row}
       column={placement.start + @word.size}

@@ -59,7 +59,7 @@ pub action run_trains() {
   skip if running
 
   dragging.cancel()
-  play.let_go()
+  play.tidy_up()
   for next in copy play.game.market.trains { await drive(next) }
   finish()
 }
