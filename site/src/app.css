@@ -38,7 +38,7 @@ main {
   padding: 0 24px 20px;
 }
 
-.masthead button { color: var(--paper); }
+.masthead button { background: none; color: var(--paper); }
 .masthead button:hover { background: #ffffff1f; }
 
 .notice { grid-area: notice; display: grid; gap: 4px; padding: 2px 2px 0; }

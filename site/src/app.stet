@@ -11,6 +11,10 @@ import ./scene/timetable { Timetable }
 import ./state/dragging
 import ./state/play
 import ./state/progress
+import ./state/sound
+import ./state/speaker { BrowserSpeaker, Speaker }
+
+with Speaker = BrowserSpeaker {}
 
 view Page() {
   var is_choosing = false
@@ -26,6 +30,9 @@ view Page() {
       <h1>"The Railway Market"</h1>
       <button class="ghost" on.click={@is_choosing = true}>
         <Icon name={icons.calendar_days}/><span>"Markets"</span>
+      </button>
+      <button class="ghost" aria-pressed={sound.is_on} on.click={sound.toggle()}>
+        <Icon name={if sound.is_on { icons.volume_2 } else { icons.volume_x }}/><span>"Sound"</span>
       </button>
     </header>
     <main>

@@ -1,7 +1,8 @@
-import test_tabs { css, open_tab }
-import ./helpers { hinged, lay }
+import test_tabs { css, open_tab, wait }
+import ./helpers { Silence, hinged, lay }
+import ./state/speaker { Speaker }
 
-with test_tabs
+with test_tabs, Speaker = Silence {}
 
 test "a word is laid across the rails, and slides as far as its stall allows" {
   tab = open_tab("/")
@@ -60,4 +61,16 @@ test "a word can be slid to either edge of the market" {
   lay(tab, "STREWING", 5)
   for _ in 0..9 { tab.press("right") }
   expect hinged(tab, "STREWING") == "STRE" and not tab.is_visible("Slide STREWING right")
+}
+
+test "the sound stays off once it's been turned off" {
+  tab = open_tab("/")
+  expect tab.attribute("Sound", "aria-pressed") == "true"
+  lay(tab, "SPOON", 2)
+  expect Speaker.play.calls.size == 1
+  tab.click("Sound")
+  tab.reload()
+  tab.click("Run the trains")
+  wait(2s)
+  expect tab.attribute("Sound", "aria-pressed") == "false" and Speaker.play.calls.size == 1
 }

@@ -1,4 +1,11 @@
 import test_tabs { BrowserTab, css }
+import ./state/speaker { Note, Speaker }
+
+pub data Silence {}
+
+pub Silence is Speaker {
+  fn play(self, _note: Note) {}
+}
 
 // Lays a word from the cart without dragging it. Stalls are counted from 1, as they are on the
 // page.

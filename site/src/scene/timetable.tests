@@ -1,7 +1,8 @@
 import test_tabs { css, open_tab, role }
-import ../helpers { lay, readings, run_trains, verdicts }
+import ../helpers { Silence, lay, readings, run_trains, verdicts }
+import ../state/speaker { Speaker }
 
-with test_tabs
+with test_tabs, Speaker = Silence {}
 
 test "the timetable is shown before any train has run" {
   tab = open_tab("/")

@@ -1,7 +1,8 @@
 import test_tabs { BrowserTab, css, open_blank_tab, open_tab, wait }
-import ../helpers { hinged, lay, readings }
+import ../helpers { Silence, hinged, lay, readings }
+import ./speaker { Speaker }
 
-with test_tabs
+with test_tabs, Speaker = Silence {}
 
 // The middle of an awning, in pixels from the board's corner. Stalls are counted from 1.
 fn awning_at(tab: BrowserTab, stall: Int, column: Int) -> (F64, F64) {

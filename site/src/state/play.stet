@@ -5,6 +5,7 @@ import ../rules/hints
 import ../rules/outings { Outing }
 import ./progress
 import ./service
+import ./sound
 import ./travel
 
 pub var outing = travel.destination()
@@ -34,7 +35,9 @@ fn change(make_move: fn(edit Game)) {
   tidy_up()
   before = copy @game.rows
   make_move(edit @game)
-  if @game.rows != before { progress.save(@outing, @game) }
+  if @game.rows == before { return }
+  progress.save(@outing, @game)
+  sound.clack()
 }
 
 pub fn pick_up(word: Str) {

@@ -1,7 +1,8 @@
 import test_tabs { css, open_tab }
-import ../helpers { hinged, lay, readings, run_trains }
+import ../helpers { Silence, hinged, lay, readings, run_trains }
+import ./speaker { Speaker }
 
-with test_tabs
+with test_tabs, Speaker = Silence {}
 
 test "a hint names a word, the next one slides it, and a move clears what they said" {
   tab = open_tab("/?day=3")

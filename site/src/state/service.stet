@@ -7,6 +7,7 @@ import ../scene/journey { Journey }
 import ./dragging
 import ./play
 import ./progress
+import ./sound
 
 const units_a_second = 380.0
 
@@ -68,6 +69,7 @@ fn drive(next: Train) {
   var nose = F64(journey.start)
   var passing = Journey { train: next, nose: journey.start }
   @trip = passing
+  sound.whistle(next)
   var last_frame = await Window.next_frame()
   while not passing.has_left(geometry.height(play.game.market)) {
     now = await Window.next_frame()
@@ -75,8 +77,13 @@ fn drive(next: Train) {
     // A hidden tab gets no frames, so a long gap counts as a short one.
     nose += units_a_second * min(now - last_frame, 100.0) / 1000.0
     last_frame = now
+    before = passing
     passing.nose = nose.to_int() else panic("a train's position isn't a number")
     @trip = passing
+    for row in 0..play.game.rows.size {
+      if before.has_reached(row) { continue }
+      if verdict(row, next) is some(coins) { sound.verdict(row, coins > 0) }
+    }
   }
 }
 
@@ -88,7 +95,9 @@ pub fn skip_to_end() {
 fn finish() {
   @trip = none
   @judged = play.game.rows
-  progress.save(play.outing, play.game, stars: takings.stars(play.game))
+  stars = takings.stars(play.game)
+  progress.save(play.outing, play.game, stars: stars)
+  if stars == 3 { sound.fanfare() }
 }
 
 // Calls off the trains, for when the player leaves for another market.

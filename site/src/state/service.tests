@@ -1,7 +1,8 @@
 import test_tabs { BrowserTab, becomes_true, css, open_tab, role, wait }
-import ../helpers { hinged, lay, verdicts }
+import ../helpers { Silence, hinged, lay, verdicts }
+import ./speaker { Speaker }
 
-with test_tabs
+with test_tabs, Speaker = Silence {}
 
 // PLANET will read PLANT and PLAT, and BEARD will read BERD and BRD.
 fn open_market() -> BrowserTab {

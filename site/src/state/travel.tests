@@ -1,7 +1,8 @@
 import test_tabs { BrowserTab, css, open_tab, wait }
-import ../helpers { hinged, lay, readings, run_trains, verdicts }
+import ../helpers { Silence, hinged, lay, readings, run_trains, verdicts }
+import ./speaker { Speaker }
 
-with test_tabs
+with test_tabs, Speaker = Silence {}
 
 fn win_opening_day(tab: BrowserTab) {
   lay(tab, "SPOON", 2)
