@@ -82,6 +82,8 @@ main {
   color: var(--ink);
 }
 
+.caption { margin: 0; color: var(--faint-ink); font-size: 0.9rem; }
+
 @media (width < 900px) {
   .masthead { height: 48px; padding: 0 6px 0 12px; gap: 0; }
   h1 { font-size: 1.1rem; }
@@ -100,6 +102,8 @@ main {
   }
 
   .scene { --u: calc(100cqw / 700); flex-direction: column-reverse; border-radius: 0; }
+
+  .caption { font-size: 0.78rem; text-align: center; }
 
   .dock {
     position: sticky;

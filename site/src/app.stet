@@ -51,7 +51,11 @@ view Page() {
           <Timetable/>
         </div>
       </div>
-      <section id="dock" class="dock" aria-label="Your words"><Cart/><Controls/></section>
+      <section id="dock" class="dock" aria-label="Your words">
+        <p class="caption">"Drag a word to a stall, and slide it across the rails."</p>
+        <Cart/>
+        <Controls/>
+      </section>
     </main>
     <LooseWord/>
     <toasts.ToastList/>

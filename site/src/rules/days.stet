@@ -16,7 +16,7 @@ pub data Day {
 pub const days: List<Day> = [
   Day {
     title: "Opening day",
-    advice: "PLANET is ready, and will fold to PLANT and then to PLAT. Lay the other two words.",
+    advice: "Letters over the track fold away for each train, and what's left must still be a word. PLANET becomes PLANT, and then PLAT. Now lay the other two.",
     trains: [:milk, :local],
     map: [
       "..planEt...",

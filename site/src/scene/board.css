@@ -9,6 +9,20 @@
   -webkit-user-select: none;
 }
 
+/* The light changes with each train's time of day. It's below the awnings, to keep them readable. */
+.daylight {
+  position: absolute;
+  inset: 0;
+  background-color: #fff;
+  mix-blend-mode: multiply;
+  transition: background-color 1.2s;
+}
+
+.at-milk { background-color: #ffdcd8; }
+.at-timber { background-color: #ffe0ac; }
+.at-circus { background-color: #7d86cf; }
+.at-circus ~ .laid { box-shadow: 0 0 calc(44 * var(--u)) calc(10 * var(--u)) #ffcf5e99; }
+
 .laid { cursor: grab; touch-action: none; }
 .running .laid { opacity: 1; cursor: default; touch-action: auto; }
 .laid:focus-visible { outline: 3px solid var(--ink); outline-offset: 3px; }

@@ -9,6 +9,7 @@ import ./geometry { cell, column_left, row_top }
 import ./ground { Ground }
 import ./placard { Placard }
 import ./rolling_stock { PassingTrain }
+import ./scenery { Scenery }
 import ./timetable { EntriesBelow }
 
 pub view Board() {
@@ -20,6 +21,8 @@ pub view Board() {
     aria-label="The market"
   >
     <Ground market={play.game.market}/>
+    <Scenery game={play.game}/>
+    <div class="daylight at-{service.train?.name else "rest"}"></div>
     for row in 0..play.game.rows.size { <Frame market={play.game.market} row={row}/> }
 
     // Words are drawn in the cart's order, so that one keeps the focus as it moves between stalls.

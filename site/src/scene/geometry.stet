@@ -8,6 +8,7 @@ pub const margin = 20
 pub const width = 2 * margin + column_count * cell
 pub const row_pitch = 128
 const first_row_top = 84
+const meadow_depth = 80
 
 pub fn column_left(column: Int) -> Int { margin + column * cell }
 
@@ -15,7 +16,12 @@ pub fn row_top(row: Int) -> Int { first_row_top + row * row_pitch }
 
 pub fn row_middle(row: Int) -> Int { row_top(row) + cell / 2 }
 
-pub fn height(market: Market) -> Int { row_top(market.stalls.size) }
+// A small market has a meadow below it, so that it still fills the window.
+pub fn has_meadow(market: Market) -> Bool { market.stalls.size < 5 }
+
+pub fn height(market: Market) -> Int {
+  row_top(market.stalls.size) + (if has_meadow(market) { meadow_depth } else { 0 })
+}
 
 // A row owns half of the aisle on each side of it. The answer may be beyond the market's rows.
 pub fn row_near(y: F64) -> Int? { ((y - F64(row_middle(0))) / F64(row_pitch)).round().to_int() }
@@ -66,10 +72,10 @@ fn Course.curves(self, from: Int, to: Int, shift: Int) -> Text {
 
 // An SVG path along the course, moved sideways by `shift`.
 pub fn Course.line(self, shift: Int = 0) -> Text {
-  "M{@x_of_row(-1) + shift} {row_middle(-1)}{@curves(-1, @xs.size, shift)}"
+  "M{@x_of_row(-1) + shift} {row_middle(-1)}{@curves(-1, @xs.size + 1, shift)}"
 }
 
 // An SVG path round the ground that's within `reach` of the course.
 pub fn Course.band(self, reach: Int) -> Text {
-  "{@line(shift: -reach)}h{2 * reach}{@curves(@xs.size, -1, reach)}Z"
+  "{@line(shift: -reach)}h{2 * reach}{@curves(@xs.size + 1, -1, reach)}Z"
 }

@@ -5,6 +5,9 @@
   height: 100%;
 }
 
+.cobbles { stroke: #dcc48d; stroke-width: 6; stroke-linecap: round; }
+.grass { fill: #9cc06a; stroke: #86ab57; stroke-width: 4; }
+
 .sweep {
   fill: color-mix(in srgb, var(--train) 30%, var(--sand));
   stroke: var(--train);

@@ -1,5 +1,6 @@
 .timetable {
-  display: block;
+  display: flex;
+  flex-direction: column;
   width: calc(var(--timetable-width) * var(--u));
   margin: 0;
   overflow: visible;
@@ -10,8 +11,11 @@
   font-size: calc(18 * var(--u));
 }
 
-thead, tbody { display: block; }
+thead { display: block; }
+tbody { flex: 1; display: flex; flex-direction: column; }
 tr { display: flex; background: none; }
+tbody tr:last-child { flex: 1; }
+tr:last-child td { border-bottom: 0; }
 
 th:not(.sr-only), td {
   flex: 1 1 0;
@@ -43,7 +47,7 @@ time { font: 700 1.15em / 1.15 var(--font-heading); }
 .gauge span { margin-left: 0.2em; }
 
 td {
-  height: calc(128 * var(--u));
+  min-height: calc(128 * var(--u));
   padding-top: calc(20 * var(--u));
   border-bottom: 1px solid #d9c79d;
   background: color-mix(in srgb, var(--train) 7%, transparent);
