@@ -26,7 +26,6 @@ h1 {
 }
 
 main {
-  flex: 1;
   display: grid;
   grid-template: "notice stage" auto "dock stage" 1fr / 320px minmax(0, 1fr);
   align-items: start;
@@ -34,8 +33,8 @@ main {
   box-sizing: border-box;
   width: 100%;
   max-width: 1560px;
-  margin: 0 auto;
-  padding: 0 24px 20px;
+  margin: auto;
+  padding: 0 24px 24px;
 }
 
 .masthead button { background: none; color: var(--paper); }
@@ -95,6 +94,7 @@ main {
   .notice .label { font-size: 0.72rem; }
 
   main {
+    flex: 1;
     grid-template: "notice" auto "stage" 1fr "dock" auto / minmax(0, 1fr);
     gap: 0;
     max-width: 620px;
@@ -104,6 +104,9 @@ main {
   .scene { --u: calc(100cqw / 700); flex-direction: column-reverse; border-radius: 0; }
 
   .caption { font-size: 0.78rem; text-align: center; }
+
+  /* These make way, so that more of the market shows. */
+  .running :global(.cart), .dock:has(:global(.result), :global(.hint)) .caption { display: none; }
 
   .dock {
     position: sticky;

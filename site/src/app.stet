@@ -4,6 +4,7 @@ import ./panel/calendar { Calendar }
 import ./panel/cart { Cart }
 import ./panel/controls { Controls }
 import ./panel/loose_word { LooseWord }
+import ./panel/outcome { Outcome }
 import ./panel/stars { StarRow }
 import ./scene/board { Board }
 import ./scene/geometry
@@ -11,6 +12,7 @@ import ./scene/timetable { Timetable }
 import ./state/dragging
 import ./state/play
 import ./state/progress
+import ./state/service
 import ./state/sound
 import ./state/speaker { BrowserSpeaker, Speaker }
 
@@ -51,10 +53,11 @@ view Page() {
           <Timetable/>
         </div>
       </div>
-      <section id="dock" class="dock" aria-label="Your words">
+      <section id="dock" class="dock" class.running={service.is_running} aria-label="Your words">
         <p class="caption">"Drag a word to a stall, and slide it across the rails."</p>
         <Cart/>
         <Controls/>
+        <Outcome/>
       </section>
     </main>
     <LooseWord/>

@@ -9,11 +9,11 @@
 
 .tag {
   display: block;
-  padding: 9px 11px 8px;
+  padding: 7px 11px 11px;
   border: 0;
   border-radius: 5px;
-  background: #fffaf0;
-  box-shadow: 0 3px 0 #b98b4e, 0 0 0 1px #b98b4e;
+  background: repeating-linear-gradient(90deg, #cf4436 0 8px, #fff 0 16px) bottom / 100% 5px no-repeat #fff;
+  box-shadow: 0 0 0 1px #a87c43, 0 2px 3px #5b3d1b55;
   color: var(--ink);
   font: 700 1.02rem / 1.2 var(--font-heading);
   letter-spacing: 0.07em;
@@ -25,7 +25,7 @@
 }
 
 .tag:hover { translate: 0 -2px; }
-.tag[aria-pressed="true"] { translate: 0 -4px; background: var(--brass); }
+.tag[aria-pressed="true"] { translate: 0 -4px; background-color: var(--brass); }
 
 .tag.is-laid {
   background: transparent;
@@ -36,5 +36,5 @@
 
 @media (width < 900px) {
   .cart { justify-content: center; gap: 8px 6px; }
-  .tag { padding: 8px 8px 7px; font-size: 0.85rem; letter-spacing: 0.04em; }
+  .tag { padding: 7px 8px 10px; font-size: 0.85rem; letter-spacing: 0.04em; }
 }

@@ -5,6 +5,7 @@ import ../state/dragging
 import ../state/play
 import ../state/service
 import ./awnings { Frame, Word }
+import ./confetti { Confetti }
 import ./geometry { cell, column_left, row_top }
 import ./ground { Ground }
 import ./placard { Placard }
@@ -35,6 +36,7 @@ pub view Board() {
     if play.in_hand is some(word) {
       for row in 0..play.game.rows.size { <Landing word={word} row={row}/> }
     }
+    if service.is_won { <Confetti/> }
     if service.trip is some(trip) {
       <PassingTrain market={play.game.market} trip={trip}/>
       for row in 0..play.game.rows.size {

@@ -20,6 +20,7 @@ var judged: List<Placement?> = []
 
 // Whether the whole market is still as it was when the last train left.
 pub live has_result = not @is_running and @judged == play.game.rows
+pub live is_won = @has_result and takings.stars(play.game) == 3
 
 // The columns that are folded away in a row just now.
 pub fn folded_span(row: Int) -> Span? {
@@ -56,7 +57,16 @@ pub fn coins_so_far() -> Int {
   total
 }
 
-pub action run_trains() {
+pub fn run_or_skip() {
+  if @is_running {
+    run_trains.stop()
+    finish()
+  } else if not play.game.is_empty() {
+    run_trains()
+  }
+}
+
+action run_trains() {
   skip if running
 
   dragging.cancel()
@@ -85,11 +95,6 @@ fn drive(next: Train) {
       if verdict(row, next) is some(coins) { sound.verdict(row, coins > 0) }
     }
   }
-}
-
-pub fn skip_to_end() {
-  run_trains.stop()
-  finish()
 }
 
 fn finish() {

@@ -78,3 +78,9 @@ test "skipping ends the day at once, and no train turns up afterward" {
   wait(4s)
   expect tab.count(css(".passing")) == 0 and tab.texts(css(".result strong")) == ["3 of 9 coins"]
 }
+
+test "a double click starts the trains without skipping them" {
+  tab = open_market()
+  tab.double_click("Run the trains")
+  expect tab.is_visible("Skip to the end")
+}

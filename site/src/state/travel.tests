@@ -19,8 +19,9 @@ test "winning a day offers the next, which is also where the page then opens" {
   expect readings(tab) == ["PLANT", "PLAT"] and not tab.is_visible("Next day")
   win_opening_day(tab)
   expect tab.is_visible("9 of 9 coins") and tab.is_visible("Every stall traded all day!")
+  expect tab.count(css(".confetti")) == 1
   tab.click("Next day")
-  expect title(tab) == "Round the bend" and tab.count(css(".result, .word")) == 0
+  expect title(tab) == "Round the bend" and tab.count(css(".result, .word, .confetti")) == 0
   expect tab.texts(css(".tag")) == ["CASTLE", "FLOUR", "GAMBLE", "PETAL"]
   tab.visit("/")
   expect title(tab) == "Round the bend"
