@@ -1,14 +1,17 @@
 import icons { Icon }
+import widgets/shortcuts
 import widgets/toasts
 import ./panel/calendar { Calendar }
 import ./panel/cart { Cart }
 import ./panel/controls { Controls }
+import ./panel/help { Help }
 import ./panel/loose_word { LooseWord }
 import ./panel/outcome { Outcome }
 import ./panel/stars { StarRow }
 import ./scene/board { Board }
 import ./scene/geometry
 import ./scene/timetable { Timetable }
+import ./state/commands { Action, commands }
 import ./state/dragging
 import ./state/play
 import ./state/progress
@@ -18,31 +21,34 @@ import ./state/speaker { BrowserSpeaker, Speaker }
 
 with Speaker = BrowserSpeaker {}
 
+type Sheet = markets | help
+
+var sheet: Sheet? = none
+
+fn perform(wanted: Action) {
+  match wanted {
+    :run => service.run_or_skip()
+    :hint => play.give_hint()
+    :markets => @sheet = :markets
+    :help => @sheet = :help
+    :cancel => play.let_go()
+  }
+}
+
 view Page() {
-  var is_choosing = false
+  var keys = shortcuts.Listener()
 
   <div
     class="page light"
-    on.keydown.escape={
+    on.keydown={
+      wanted = @keys.press(event, commands) else return
       dragging.cancel()
-      play.let_go()
+      perform(wanted)
     }
   >
-    <header class="masthead">
-      <h1>"The Railway Market"</h1>
-      <button class="ghost" on.click={@is_choosing = true}>
-        <Icon name={icons.calendar_days}/><span>"Markets"</span>
-      </button>
-      <button class="ghost" aria-pressed={sound.is_on} on.click={sound.toggle()}>
-        <Icon name={if sound.is_on { icons.volume_2 } else { icons.volume_x }}/><span>"Sound"</span>
-      </button>
-    </header>
+    <Masthead/>
     <main>
-      <section class="notice">
-        <p class="label">{play.outing.label()}<StarRow stars={progress.best(play.outing)}/></p>
-        <h2>{play.outing.title()}</h2>
-        <p>{play.outing.advice()}</p>
-      </section>
+      <Notice/>
       <div class="stage">
         <div
           class="scene"
@@ -62,6 +68,30 @@ view Page() {
     </main>
     <LooseWord/>
     <toasts.ToastList/>
-    if @is_choosing { <Calendar on.close={@is_choosing = false}/> }
+    if @sheet == :markets { <Calendar on.close={@sheet = none}/> }
+    if @sheet == :help { <Help on.close={@sheet = none}/> }
   </div>
+}
+
+view Masthead() {
+  <header class="masthead">
+    <h1>"The Railway Market"</h1>
+    <button class="ghost" on.click={perform(:markets)}>
+      <Icon name={icons.calendar_days}/><span>"Markets"</span>
+    </button>
+    <button class="ghost" on.click={perform(:help)}>
+      <Icon name={icons.circle_question_mark}/><span>"How to play"</span>
+    </button>
+    <button class="ghost" aria-pressed={sound.is_on} on.click={sound.toggle()}>
+      <Icon name={if sound.is_on { icons.volume_2 } else { icons.volume_x }}/><span>"Sound"</span>
+    </button>
+  </header>
+}
+
+view Notice() {
+  <section class="notice">
+    <p class="label">{play.outing.label()}<StarRow stars={progress.best(play.outing)}/></p>
+    <h2>{play.outing.title()}</h2>
+    <p>{play.outing.advice()}</p>
+  </section>
 }

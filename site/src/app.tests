@@ -74,3 +74,41 @@ test "the sound stays off once it's been turned off" {
   wait(2s)
   expect tab.attribute("Sound", "aria-pressed") == "false" and Speaker.play.calls.size == 1
 }
+
+test "the help shows what becomes of PLANET" {
+  tab = open_tab("/")
+  tab.press("?")
+  expect tab.texts(css(".examples mark")) == ["E", "NE", "LAN"]
+  expect tab.texts(css(".examples strong")) == ["PLANT", "PLAT", "PET"]
+  tab.click("Close")
+  expect tab.count(css("dialog")) == 0
+}
+
+test "the keys for a hint and for the trains wait until they make sense" {
+  tab = open_tab("/?day=3")
+  tab.press("r")
+  expect not tab.is_visible("Skip to the end")
+  tab.press("h")
+  tab.press("r")
+  expect tab.is_visible("Skip to the end")
+  tab.press("h")
+  tab.press("r")
+  expect tab.count(css(".word")) == 1 and tab.is_visible("0 of 4 stalls traded all day.")
+  tab.press("m")
+  expect tab.is_visible("Travelling fair")
+}
+
+test "the busiest day fits a small phone and a small laptop" {
+  tab = open_tab("/?day=12")
+  tab.resize(each(340, 920), 640)
+  for _ in 0..10 { tab.click("Hint") }
+  expect not tab.overflows_horizontally(css("html"))
+  expect not tab.overflows_horizontally(css(".timetable"))
+}
+
+test "clicking at random breaks nothing" {
+  set_time_limit(120s)
+  tab = open_tab(each("/", "/?day=12", "/?fair=5"))
+  tab.set_frame_rate(4)
+  tab.run_random_steps(50)
+}

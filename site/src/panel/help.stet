@@ -1,0 +1,59 @@
+// The dialog that explains the game.
+import icons { Icon }
+import widgets/dialog
+import widgets/shortcuts
+import ../rules/folding { Column, Crossing, Placement, Train }
+import ../state/commands { commands }
+
+pub view Help(on.close) {
+  <dialog.Dialog class="help" aria-label="How to play" on.close={on.close()}>
+    <header>
+      <h2>"How to play"</h2>
+      <button class="ghost icon" aria-label="Close" on.click={on.close()}>
+        <Icon name={icons.x}/>
+      </button>
+    </header>
+    <p>
+      "Lay a word on each stall, and slide it to choose which letters hang over the rails. "
+      "A train folds away the letters within its width, and the two ends are read together."
+    </p>
+    <ul class="examples">
+      <Example start={1} train={:milk}/>
+      <Example start={1} train={:local}/>
+      <Example start={3} train={:timber}/>
+    </ul>
+    <ul>
+      <li>
+        "An awning's color and number show the first train that folds it. Wider ones fold it too."
+      </li>
+      <li>"A word needs a letter on each side of the rails."</li>
+      <li>
+        "A stall that's still a word takes a coin for each letter of the train's width. "
+        "One that isn't shuts for that train alone."
+      </li>
+      <li>
+        "Half of the coins earn one star, three quarters earn two, and all of them earn three."
+      </li>
+      <li>
+        "There's always a way to keep every stall trading, and you can try as often as you like."
+      </li>
+    </ul>
+    <h3>"Without dragging"</h3>
+    <p>
+      "Click a word and then a stall, and slide it by the arrows at its ends. "
+      "With a keyboard, Enter picks up a word, the arrow keys move it, and Delete takes it back."
+    </p>
+    <shortcuts.Sheet commands={commands}/>
+  </dialog.Dialog>
+}
+
+view Example(start: Column, train: Train) {
+  fold = Placement { word: "PLANET", start }.fold(Crossing { rails: 5, lean: :left }.span(train))
+
+  <li class="train-{train.name}">
+    <small>"{train.width} wide"</small>
+    <span>{fold.left}<mark>{fold.hidden}</mark>{fold.right}</span>
+    <Icon name={icons.arrow_down}/>
+    <strong>{fold.reading()}</strong>
+  </li>
+}
