@@ -18,6 +18,9 @@
 
 body { background: var(--green); }
 
+/* On a phone, this keeps a stall that gets the focus from hiding behind the cart. */
+html { scroll-padding-bottom: 240px; }
+
 .train-milk { --train: #2a72b8; }
 .train-local { --train: #2b7f49; }
 .train-timber { --train: #bd5a14; }

@@ -1,6 +1,6 @@
 .calendar { width: min(780px, 100vw - 24px); max-width: none; }
 
-h3 { margin: 0; font-size: 1.05rem; }
+h3 { margin: 16px 0 8px; font-size: 1.05rem; }
 
 .tickets {
   display: grid;
@@ -10,7 +10,7 @@ h3 { margin: 0; font-size: 1.05rem; }
 
 .ticket {
   display: grid;
-  grid-template-rows: auto 1fr auto;
+  grid-template: auto 1fr auto / 1fr;
   gap: 2px;
   padding: 10px 12px;
   border: 1px solid #d2b980;

@@ -36,5 +36,5 @@
 
 @media (width < 900px) {
   .cart { justify-content: center; gap: 8px 6px; }
-  .tag { padding: 7px 8px 10px; font-size: 0.85rem; letter-spacing: 0.04em; }
+  .tag { padding: 8px 6px 11px; font-size: 0.8rem; letter-spacing: 0.02em; }
 }

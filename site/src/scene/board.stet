@@ -32,7 +32,9 @@ pub view Board() {
       placement = play.game.rows[row] else continue
       <LaidWord row={row} placement={placement}/>
     }
-    for row in 0..play.game.rows.size { <EntriesBelow row={row}/> }
+    if not service.is_running {
+      for row in 0..play.game.rows.size { <EntriesBelow row={row}/> }
+    }
     if play.in_hand is some(word) {
       for row in 0..play.game.rows.size { <Landing word={word} row={row}/> }
     }

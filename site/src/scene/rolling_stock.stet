@@ -20,21 +20,29 @@ pub view PassingTrain(market: Market, trip: Journey) {
   >
     <g class="cars">
       for number in 1..=wagon_count {
-        <g transform={place(@load, @engine_y - number * car_pitch)}><Wagon train={trip.train}/></g>
+        <g transform={place(@load, @engine_y - number * car_pitch, trip.train.width)}>
+          <Wagon train={trip.train}/>
+        </g>
       }
-      <g transform={place(@rails, @engine_y)}><Engine/></g>
+      <g transform={place(@rails, @engine_y, 1)}><Engine/></g>
     </g>
     <Steam rails={@rails} funnel_y={trip.nose - 24}/>
   </svg>
 }
 
-// A car that's turned would reach across more columns than its width, so it's narrowed to match.
-fn place(course: Course, y: Int) -> Text {
+// A narrow car turns to follow its course. Wide ones would swing into each other and into the
+// awnings if they turned, so they're slanted instead.
+fn place(course: Course, y: Int, width: Int) -> Text {
   (back, front) = (course.x_at(y - car_pitch / 2), course.x_at(y + car_pitch / 2))
-  angle = ((back - front) / F64(car_pitch)).atan()
   x = (back + front + 2.0 * course.x_at(y)) / 4.0
-  degrees = angle * 180.0 / math.pi
-  "translate({x.to_fixed(1)} {y}) rotate({degrees.to_fixed(1)}) scale({angle.cos().to_fixed(3)} 1)"
+  degrees = ((front - back) / F64(car_pitch)).atan() * 180.0 / math.pi
+  bend = if width == 1 {
+    "rotate({(-degrees).to_fixed(1)})"
+  } else {
+    "skewX({degrees.to_fixed(1)})"
+  }
+
+  "translate({x.to_fixed(1)} {y}) {bend}"
 }
 
 view Engine() {
