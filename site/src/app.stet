@@ -45,6 +45,9 @@ view Page() {
       dragging.cancel()
       perform(wanted)
     }
+    // These are here because the word that's being dragged may have gone by the time it's let go.
+    on.pointerup={dragging.release(event)}
+    on.pointercancel={dragging.cancel()}
   >
     <Masthead/>
     <main>

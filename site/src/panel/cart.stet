@@ -18,8 +18,6 @@ pub view Cart() {
           aria-pressed={if is_laid { none } else { play.in_hand == word }}
           on.pointerdown={dragging.press(word, event)}
           on.pointermove={dragging.move(event)}
-          on.pointerup={dragging.release(event)}
-          on.pointercancel={dragging.cancel()}
           on.click={
             if not dragging.is_click(event) { return }
             if is_laid { play.take_back(word) } else { play.pick_up(word) }

@@ -96,8 +96,6 @@ view LaidWord(row: Int, placement: Placement) {
     on.keydown={press(event)}
     on.pointerdown={dragging.press(@word, event)}
     on.pointermove={dragging.move(event)}
-    on.pointerup={dragging.release(event)}
-    on.pointercancel={dragging.cancel()}
     on.click={if dragging.is_click(event) { play.pick_up(@word) }}
   />
   if service.is_running { return }

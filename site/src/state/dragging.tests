@@ -99,3 +99,14 @@ test "a finger can slide a word on a phone" {
   tab.finger_up()
   expect hinged(tab, "BEARD") == "AR"
 }
+
+test "a drag ends even if its word is deleted on the way" {
+  tab = holding_beard()
+  point_at_awning(tab, 3, 5)
+  tab.press("delete")
+  point_at_awning(tab, 3, 1)
+  tab.pointer_up()
+  point_at_awning(tab, 2, 5)
+  point_at_awning(tab, 2, 4)
+  expect tab.count(css("#laid-beard, .loose")) == 0 and hinged(tab, "SPOON") == "OO"
+}
