@@ -12,6 +12,10 @@ pub fn Stall.holds(self, placement: Placement) -> Bool {
   @first <= placement.start < @crossing.rails < last_letter <= @last
 }
 
+pub proof fn no_word_dodges_a_train(stall: Stall, placement: Placement, train: Train) {
+  claim if stall.holds(placement) { stall.reading(placement, train).size < placement.word.size }
+}
+
 // Returns the place for a word that's closest to the wanted start, or none if it can't fit here.
 pub fn Stall.nearest(self, word: Str, wanted: Int) -> Placement? {
   claim if result is some(found) { found.word == word and @holds(found) }
@@ -39,6 +43,13 @@ pub fn Stall.placements(self, word: Str) -> List<Placement> {
 }
 
 pub fn Stall.reading(self, placement: Placement, train: Train) -> Text {
+  // It's every letter that's left of the train, and then every letter that's right of it.
+  spec span = @crossing.span(train)
+  spec word = placement.word
+  spec before = (span.first - placement.start).clamp(0, word.size)
+  spec after = (placement.start + word.size - span.end).clamp(0, word.size)
+  claim result.bytes == word.bytes[..before] + word.bytes[word.size - after..]
+
   placement.fold(@crossing.span(train)).reading()
 }
 
