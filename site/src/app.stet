@@ -63,7 +63,7 @@ view Page() {
         </div>
       </div>
       <section id="dock" class="dock" class.running={service.is_running} aria-label="Your words">
-        <p class="caption">"Drag a word to a stall, and slide it across the rails."</p>
+        <p class="caption">"Drag a word onto a stall, then slide it."</p>
         <Cart/>
         <Controls/>
         <Outcome/>

@@ -112,3 +112,17 @@ test "clicking at random breaks nothing" {
   tab.set_frame_rate(4)
   tab.run_random_steps(50)
 }
+
+test "each stall is drawn with its own awnings, and each word starts in its own column" {
+  tab = open_tab("/?day=6")
+  expect tab.count(css(".bay")) == 10 + 8 + 9 + 9 and tab.count(css(".bay.train-timber")) == 4
+  for _ in 0..4 { tab.click("Hint") }
+
+  // The first stall leans right and the second leans left.
+  expect tab.texts(css("#laid-palace .train-local, #laid-bellow .train-local")) == ["E", "L"]
+  wait(1s)
+  board = tab.bounding_box(css("#board"))
+  word = tab.bounding_box(css("#laid-bellow"))
+  expect ((word.x - board.x) * 700.0 / board.width).round() == 20.0 + 3.0 * 60.0
+  expect ((word.y - board.y) * 700.0 / board.width).round() == 84.0 + 128.0
+}

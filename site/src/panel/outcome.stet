@@ -42,7 +42,7 @@ view Onward() {
     <a class="button primary" href={next.href()}>"Next day"<Icon name={icons.arrow_right}/></a>
   } else {
     <button class="primary" on.click={travel.go_to_any_fair()}>
-      "On to a fair"<Icon name={icons.arrow_right}/>
+      "On to a new fair"<Icon name={icons.arrow_right}/>
     </button>
   }
 }

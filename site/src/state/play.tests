@@ -22,7 +22,7 @@ test "hints can win the hardest day, and then have nothing to add" {
   expect tab.texts(css(".hint")) == ["Every stall is ready for the trains."]
   expect readings(tab)[..4] == ["STARING", "STRING", "STING", "SING"]
   run_trains(tab)
-  expect tab.is_visible("50 of 50 coins") and tab.is_visible("On to a fair")
+  expect tab.is_visible("50 of 50 coins") and tab.is_visible("On to a new fair")
 }
 
 test "clearing the stalls can be undone" {

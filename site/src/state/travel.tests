@@ -1,4 +1,5 @@
 import test_tabs { BrowserTab, css, open_tab, wait }
+import time
 import ../helpers { Silence, hinged, lay, readings, run_trains, verdicts }
 import ./speaker { Speaker }
 
@@ -97,4 +98,26 @@ test "saved words that break the rules are left on the cart" {
   )
   tab.reload()
   expect tab.count(css(".word")) == 1 and hinged(tab, "PETAL") == "TA"
+}
+
+test "once every day is won, the page opens at today's fair, and its address says so" {
+  tab = open_tab("/?day=1")
+  var won = List<Text>()
+  for day in 1..=12 { won.push("\"day {day}\":\{\"best\":3}") }
+  tab.store(:local, "railway-market", "\{\"markets\":\{{won.join(",")}}}")
+  tab.visit("/")
+  today = time.date(Clock.now())
+  expect tab.address() == "/?fair={today.year}{today.month.zero_pad(2)}{today.day.zero_pad(2)}"
+  expect tab.is_visible("Daily fair")
+}
+
+test "going from a full market to a smaller one leaves nothing behind" {
+  tab = open_tab("/?day=12")
+  for _ in 0..10 { tab.click("Hint") }
+  run_trains(tab)
+  tab.click("Take back STARRING")
+  tab.click("STARRING")
+  tab.click("Markets")
+  tab.click("Day 1: Opening day, 0 of 3 stars")
+  expect readings(tab) == ["PLANT", "PLAT"] and tab.count(css(".landing, .result")) == 0
 }
