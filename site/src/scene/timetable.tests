@@ -36,3 +36,10 @@ test "changing one stall withdraws the result, but leaves the other stalls' verd
   expect verdicts(tab) == ["a word?", "a word?", "1 coin", "2 coins"]
   expect tab.count(css(".result")) == 0
 }
+
+test "the entries below each stall, which a phone shows, are that stall's" {
+  tab = open_tab("/")
+  tab.resize(390, 800)
+  lay(tab, "BEARD", 3)
+  expect tab.texts(css(".entries-below .reading")) == ["PLANT", "PLAT", "BERD", "BRD"]
+}

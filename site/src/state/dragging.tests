@@ -110,3 +110,16 @@ test "a drag ends even if its word is deleted on the way" {
   point_at_awning(tab, 2, 4)
   expect tab.count(css("#laid-beard, .loose")) == 0 and hinged(tab, "SPOON") == "OO"
 }
+
+test "on a phone, a word that's dropped on the cart doesn't land on the stall behind it" {
+  tab = open_tab("/?day=12")
+  tab.resize(390, 640)
+  lay(tab, "SINGLES", 1)
+  wait(1s)
+  point_at_awning(tab, 1, 5)
+  tab.pointer_down()
+  tab.point_at(css("#dock"), 195.0, 20.0)
+  expect tab.bounding_box(css("#dock")).overlaps(tab.bounding_box(css("#board")))
+  tab.pointer_up()
+  expect tab.count(css(".word")) == 0
+}

@@ -84,3 +84,15 @@ test "a double click starts the trains without skipping them" {
   tab.double_click("Run the trains")
   expect tab.is_visible("Skip to the end")
 }
+
+test "a train's strip of ground and its wagons are drawn over the columns that it hides" {
+  tab = open_market()
+
+  // The Local covers the columns 5 and 6 in every row, which is from 320 to 440.
+  strip = tab.attribute(css(".sweep.train-local"), "d") else panic("the strip has no outline")
+  expect strip.starts_with("M320 ") and strip.contains("h120")
+  tab.click("Run the trains")
+  expect becomes_true(6s, () => tab.texts(css(".coin")) == ["+2"])
+  wagon = tab.attribute(css(".cars > g:first-child"), "transform") else panic("there's no wagon")
+  expect wagon.starts_with("translate(380.0 ")
+}
