@@ -118,8 +118,10 @@ test "on a phone, a word that's dropped on the cart doesn't land on the stall be
   wait(1s)
   point_at_awning(tab, 1, 5)
   tab.pointer_down()
-  tab.point_at(css("#dock"), 195.0, 20.0)
-  expect tab.bounding_box(css("#dock")).overlaps(tab.bounding_box(css("#board")))
+  tab.scroll_by(css("html"), 0, -600)
+  point_at_awning(tab, 5, 5)
+  expect tab.bounding_box(css("#board")).y + awning_at(tab, 5, 5).1
+    > tab.bounding_box(css("#dock")).y
   tab.pointer_up()
   expect tab.count(css(".word")) == 0
 }
