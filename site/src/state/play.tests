@@ -1,8 +1,17 @@
-import test_tabs { css, open_tab }
+import test_tabs { BrowserTab, css, open_tab }
 import ../helpers { Silence, hinged, lay, readings, run_trains }
 import ./speaker { Speaker }
 
 with test_tabs, Speaker = Silence {}
+
+fn press_hint(tab: BrowserTab) -> Text {
+  tab.click("Hint")
+  tab.texts(css(".hint")).join("")
+}
+
+fn readings_of(tab: BrowserTab, stall: Int) -> List<Text> {
+  tab.texts(css("tbody tr:nth-child({stall}) .reading"))
+}
 
 test "a hint names a word, the next one slides it, and a move clears what they said" {
   tab = open_tab("/?day=3")
@@ -23,6 +32,36 @@ test "hints can win the hardest day, and then have nothing to add" {
   expect readings(tab)[..4] == ["STARING", "STRING", "STING", "SING"]
   run_trains(tab)
   expect tab.is_visible("50 of 50 coins") and tab.is_visible("On to a new fair")
+}
+
+test "hints finish a day around a stall that's right" {
+  tab = open_tab("/?day=2")
+  lay(tab, "FLOUR", 4)
+  tab.click("Slide FLOUR right")
+  expect readings_of(tab, 4) == ["FOUR", "FUR"]
+
+  // CASTLE would last on stall 1 too, but then stalls 2 and 3 couldn't both be filled.
+  expect press_hint(tab) == "GAMBLE suits stall 1. See if you can find its fold."
+  expect press_hint(tab) == "That's where GAMBLE folds."
+  expect readings_of(tab, 1) == ["GABLE", "GALE"] and readings_of(tab, 4) == ["FOUR", "FUR"]
+
+  for _ in 0..4 { tab.click("Hint") }
+  run_trains(tab)
+  expect tab.is_visible("12 of 12 coins") and tab.is_visible("FLOUR on stall 4")
+}
+
+test "hints finish a fair around a stall that's right" {
+  tab = open_tab("/?fair=20270109")
+  lay(tab, "SPLAT", 2)
+  expect readings_of(tab, 2) == ["SPAT", "SAT"]
+  for _ in 0..8 {
+    tab.click("Hint")
+    expect readings_of(tab, 2) == ["SPAT", "SAT"]
+  }
+
+  expect tab.is_visible("PASTELS on stall 4") and tab.is_visible("MOPEDS on stall 5")
+  run_trains(tab)
+  expect tab.is_visible("15 of 15 coins")
 }
 
 test "clearing the stalls can be undone" {
