@@ -1,4 +1,6 @@
-// A hint first says which word a stall wants, and only the next one says how it folds.
+// A hint first says which word a stall wants, and only the next one says how it folds. A stall
+// is right when it would trade all day, whether or not the trains have run.
+import ./finishes { is_finish }
 import ./folding { Placement }
 import ./game { Game }
 import ./takings
@@ -7,11 +9,34 @@ pub type Help = word | slide
 
 pub data Hint { help: Help, row: Int, placement: Placement }
 
+// Whether this finish leaves every right stall as it is.
+spec fn is_finish_around(game: Game, finish: [Placement]) -> Bool {
+  is_finish(game.market, finish) and every row, laid in game.rows {
+    if takings.trades_all_day(game, row) { laid == finish[row] }
+  }
+}
+
+// Laying a word changes no stall but the one that it goes to and the one that it leaves.
+spec fn disturbs(game: Game, hint: Hint, row: Int) -> Bool {
+  takings.trades_all_day(game, row)
+    and (hint.row == row or game.rows[row]?.word == hint.placement.word)
+}
+
 pub fn next(game: Game) -> Hint? {
   claim (result is none) == (every row in 0..game.rows.size { takings.trades_all_day(game, row) })
 
-  // A hint never rearranges a stall that already trades all day, though it may take its word.
+  // A hint is for the topmost stall that isn't right.
   claim if result is some(hint) { not takings.trades_all_day(game, hint.row) }
+  claim if result is some(hint) {
+    every row in 0..hint.row { takings.trades_all_day(game, row) }
+  }
+
+  // It never disturbs a right stall while the market can be finished around all of them.
+  claim every finish: List<Placement> {
+    if result is some(hint) and is_finish_around(game, finish) {
+      every row in 0..game.rows.size { not disturbs(game, hint, row) }
+    }
+  }
 
   for row in 0..game.rows.size {
     if not takings.trades_all_day(game, row) { return for_row(game, row) }

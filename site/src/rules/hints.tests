@@ -1,4 +1,5 @@
 import ./days { days }
+import ./outings { Outing }
 
 fn game_of_day(index: Int) -> Game { Game.new(days[index].market() else panic("no market")) }
 
@@ -29,4 +30,78 @@ test "two hints a stall solve any day, however it was laid" (day: u8, moves: Lis
   }
 
   expect takings.from_day(game) == takings.most_from_day(game.market)
+}
+
+// Every way for a word from the cart to make this stall right.
+fn right_placements(game: Game, row: Int) -> List<Placement> {
+  stall = game.market.stalls[row]
+  game.market.cart
+    .flat_map(word => stall.placements(word))
+    .filter(placement => stall.survives_all(placement, game.market.trains))
+}
+
+// The fewest right stalls that have to change, from `row` down, for the market to be finished
+// without the `used` words. This tries everything, and shares no search with the hints.
+fn fewest_undone(game: Game, row: Int = 0, used: [Text] = []) -> Int? {
+  if row == game.rows.size { return 0 }
+  right_placements(game, row)
+    .filter_map(placement => {
+      if used.has(placement.word) { return none }
+      below = try fewest_undone(game, row: row + 1, used: used + [placement.word])
+      is_undone = takings.trades_all_day(game, row) and game.rows[row] != placement
+      some(if is_undone { below + 1 } else { below })
+    })
+    .min()
+}
+
+// Follows the hints to the end.
+fn check_hints(take game: Game) {
+  unavoidable = fewest_undone(game)
+  var undone = 0, hints_for = List.filled(game.rows.size, 0)
+  while next(game) is some(hint) {
+    hints_for[hint.row] += 1
+    expect hints_for[hint.row] <= 2
+
+    before = copy game
+    follow(edit game, hint)
+    for row, laid in before.rows {
+      if takings.trades_all_day(before, row) and game.rows[row] != laid { undone += 1 }
+    }
+  }
+
+  expect takings.stars(game) == 3
+  expect undone == unavoidable
+}
+
+// A word that's laid anywhere is seldom right, so `solve` lays one that is.
+type Move = lay(word: u8, row: u8, start: u8) | solve(row: u8, way: u8)
+
+fn arranged(outing: Outing, moves: [Move]) -> Game {
+  var game = outing.new_game()
+  cart = copy game.market.cart
+  for move in moves {
+    _ = match move {
+      :lay(word, row, start) => {
+        game.lay(cart[Int(word) % cart.size], Int(row) % game.rows.size, Int(start) % 11)
+      }
+      :solve(row, way) => {
+        ways = right_placements(game, Int(row) % game.rows.size)
+        placement = ways[Int(way) % ways.size]
+        game.lay(placement.word, Int(row) % game.rows.size, placement.start)
+      }
+    }
+  }
+
+  game
+}
+
+test "two hints a stall win a day, and undo no more than they must" (day: u8, moves: List<Move>) {
+  check_hints(arranged(:day(Int(day) % days.size + 1), moves))
+}
+
+test "two hints a stall win a fair, and undo no more than they must" (
+  fair: Int,
+  moves: List<Move>,
+) {
+  check_hints(arranged(:fair(fair), moves))
 }
