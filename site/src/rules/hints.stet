@@ -22,6 +22,11 @@ spec fn disturbs(game: Game, hint: Hint, row: Int) -> Bool {
     and (hint.row == row or game.rows[row]?.word == hint.placement.word)
 }
 
+spec fn leads_to(hint: Hint, finish: [Placement]) -> Bool {
+  hint.placement.word == finish[hint.row].word
+    and (hint.help != :slide or hint.placement == finish[hint.row])
+}
+
 pub fn next(game: Game) -> Hint? {
   claim (result is none) == (every row in 0..game.rows.size { takings.trades_all_day(game, row) })
 
@@ -38,6 +43,22 @@ pub fn next(game: Game) -> Hint? {
     }
   }
 
+  // It leads toward such a finish.
+  claim every finish: List<Placement> {
+    if result is some(hint) and is_finish_around(game, finish) {
+      any goal: List<Placement> { is_finish_around(game, goal) and leads_to(hint, goal) }
+    }
+  }
+
+  // If the stall's own word can be part of one, the hint slides it.
+  claim every finish: List<Placement> {
+    if result is some(hint)
+        and is_finish_around(game, finish)
+        and game.rows[hint.row]?.word == finish[hint.row].word {
+      hint.help == :slide and hint.placement.word == finish[hint.row].word
+    }
+  }
+
   for row in 0..game.rows.size {
     if not takings.trades_all_day(game, row) { return for_row(game, row) }
   }
@@ -46,11 +67,38 @@ pub fn next(game: Game) -> Hint? {
 }
 
 fn for_row(game: Game, row: Int) -> Hint {
-  answer = game.market.answers[row]
+  answer = best_finish(game, row)[row]
   if game.rows[row]?.word == answer.word { return Hint { help: :slide, row, placement: answer } }
 
   stall = game.market.stalls[row]
   unsolved = stall.placements(answer.word)
     .first_where(placement => { not stall.survives_all(placement, game.market.trains) })
   Hint { help: :word, row, placement: unsolved else answer }
+}
+
+// The finish that a hint for the stall `hinted` leads toward. Following the hint leaves that finish
+// the best until the stall is right, which is why no stall needs more than two hints.
+fn best_finish(game: Game, hinted: Int) -> List<Placement> {
+  require 0 <= hinted < game.rows.size
+  claim is_finish(game.market, result)
+  claim every finish: List<Placement> {
+    if is_finish_around(game, finish) { is_finish_around(game, result) }
+  }
+
+  claim every finish: List<Placement> {
+    if is_finish_around(game, finish) and game.rows[hinted]?.word == finish[hinted].word {
+      result[hinted].word == finish[hinted].word
+    }
+  }
+
+  rows = List.filled_by(game.rows.size, row => row)
+  right_rows = rows.filter(row => takings.trades_all_day(game, row))
+  choices = finishes.all(game.market)
+  best: read List<Placement>? = choices.min_by(finish => {
+    undone = right_rows.count(row => game.rows[row] != finish[row])
+    replaces_word = game.rows[hinted]?.word != finish[hinted].word
+    (undone, replaces_word, finish != game.market.answers)
+  })
+
+  best else panic("a market's answers are a finish")
 }

@@ -105,3 +105,25 @@ test "two hints a stall win a fair, and undo no more than they must" (
 ) {
   check_hints(arranged(:fair(fair), moves))
 }
+
+// Each stall in turn gets its answer's word without its fold, and then the fold.
+fn check_hints_give_answers(take game: Game) {
+  for row, answer in copy game.market.answers {
+    while not takings.trades_all_day(game, row) {
+      hint = next(game) else panic("no hint")
+      expect hint.row == row and hint.placement.word == answer.word
+      expect hint.help == if game.rows[row] is none { :word } else { :slide }
+      follow(edit game, hint)
+    }
+
+    expect game.rows[row] == answer
+  }
+}
+
+test "hints give a freshly opened day its own answers" {
+  for number in 1..=days.size { check_hints_give_answers(Outing.day(number).new_game()) }
+}
+
+test "hints give a freshly opened fair its own answers" (number: Int) {
+  check_hints_give_answers(Outing.fair(number).new_game())
+}

@@ -33,6 +33,10 @@ pub fn Stall.nearest(self, word: Str, wanted: Int) -> Placement? {
 
 // Every way to lay a word here, from left to right.
 pub fn Stall.placements(self, word: Str) -> List<Placement> {
+  claim every placement: Placement {
+    result.has(placement) == (placement.word == word and @holds(placement))
+  }
+
   var found = List<Placement>()
   for start in @first..=@last {
     placement = Placement { word, start }

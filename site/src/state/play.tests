@@ -64,6 +64,15 @@ test "hints finish a fair around a stall that's right" {
   expect tab.is_visible("15 of 15 coins")
 }
 
+test "a hint slides a stall's own word if that can be part of a finish" {
+  tab = open_tab("/?day=3")
+  lay(tab, "SUBWAY", 1)
+  tab.click("Slide SUBWAY right")
+  expect readings_of(tab, 1) == ["SUAY", "SAY"]
+  expect press_hint(tab) == "That's where SUBWAY folds."
+  expect readings_of(tab, 1) == ["SWAY", "WAY"]
+}
+
 test "clearing the stalls can be undone" {
   tab = open_tab("/")
   lay(tab, "SPOON", 2)
