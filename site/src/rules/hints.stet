@@ -5,7 +5,8 @@ import ./folding { Placement }
 import ./game { Game }
 import ./takings
 
-pub type Help = word | slide
+// A `move` lays a word as `word` does, but takes it from a stall that was right.
+pub type Help = word | move(from: Int) | slide
 
 pub data Hint { help: Help, row: Int, placement: Placement }
 
@@ -43,7 +44,12 @@ pub fn next(game: Game) -> Hint? {
     }
   }
 
-  // It leads toward such a finish.
+  // When it has to disturb one, it says which, and it never says so otherwise.
+  claim every row in 0..game.rows.size {
+    if result is some(hint) { disturbs(game, hint, row) == (hint.help == :move(row)) }
+  }
+
+  // It leads toward a finish around the right stalls, if there is one.
   claim every finish: List<Placement> {
     if result is some(hint) and is_finish_around(game, finish) {
       any goal: List<Placement> { is_finish_around(game, goal) and leads_to(hint, goal) }
@@ -73,7 +79,12 @@ fn for_row(game: Game, row: Int) -> Hint {
   stall = game.market.stalls[row]
   unsolved = stall.placements(answer.word)
     .first_where(placement => { not stall.survives_all(placement, game.market.trains) })
-  Hint { help: :word, row, placement: unsolved else answer }
+  placement = unsolved else answer
+  if game.row_of(answer.word) is some(from) and takings.trades_all_day(game, from) {
+    return Hint { help: :move(from), row, placement }
+  }
+
+  Hint { help: :word, row, placement }
 }
 
 // The finish that a hint for the stall `hinted` leads toward. Following the hint leaves that finish

@@ -106,6 +106,14 @@ test "two hints a stall win a fair, and undo no more than they must" (
   check_hints(arranged(:fair(fair), moves))
 }
 
+test "of two right stalls that can't both stay, hints undo just one" {
+  // Either CASTLE or FLOUR has to make way for PETAL.
+  var game = Outing.day(2).new_game()
+  expect game.lay("castle", 1, 1) and game.lay("flour", 2, 5)
+  expect takings.stalls_trading_all_day(game) == 2 and fewest_undone(game) == 1
+  check_hints(game)
+}
+
 // Each stall in turn gets its answer's word without its fold, and then the fold.
 fn check_hints_give_answers(take game: Game) {
   for row, answer in copy game.market.answers {

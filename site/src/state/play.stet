@@ -73,6 +73,7 @@ pub fn give_hint() {
   name = hint.placement.word.upper_ascii()
   @hint_text = match hint.help {
     :word => "{name} suits stall {hint.row + 1}. See if you can find its fold."
+    :move(from) => "{name} suits stall {hint.row + 1}. It came from stall {from + 1}, because the market can't be finished with it there."
     :slide => "That's where {name} folds."
   }
 }

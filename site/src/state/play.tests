@@ -73,6 +73,28 @@ test "a hint slides a stall's own word if that can be part of a finish" {
   expect readings_of(tab, 1) == ["SWAY", "WAY"]
 }
 
+test "a hint that has to take a right stall's word says why" {
+  tab = open_tab("/?day=6")
+  lay(tab, "FORAGE", 1)
+  lay(tab, "BELLOW", 2)
+  tab.click("Slide BELLOW right")
+  lay(tab, "DEPRIVE", 3)
+  tab.click("Slide DEPRIVE right")
+  kept: List<Text> = ["BELOW", "BLOW", "BOW", "DERIVE", "DRIVE", "DIVE"]
+  expect readings_of(tab, 1) == ["FORGE", "FORE", "FOE"]
+  expect readings_of(tab, 2) + readings_of(tab, 3) == kept
+
+  expect press_hint(tab)
+    == "FORAGE suits stall 4. It came from stall 1, because the market can't be finished with it there."
+  expect tab.is_visible("FORAGE on stall 4") and readings_of(tab, 1).is_empty()
+
+  // The stall that it left is now the topmost that isn't right.
+  expect press_hint(tab) == "PALACE suits stall 1. See if you can find its fold."
+  expect press_hint(tab) == "That's where PALACE folds."
+  expect press_hint(tab) == "That's where FORAGE folds."
+  expect readings_of(tab, 2) + readings_of(tab, 3) == kept
+}
+
 test "clearing the stalls can be undone" {
   tab = open_tab("/")
   lay(tab, "SPOON", 2)
