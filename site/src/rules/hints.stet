@@ -3,7 +3,9 @@
 import ./finishes { is_finish }
 import ./folding { Placement }
 import ./game { Game }
+import ./market { Market }
 import ./takings
+import ./words
 
 // A `move` lays a word as `word` does, but takes it from a stall that was right.
 pub type Help = word | move(from: Int) | slide
@@ -102,14 +104,34 @@ fn best_finish(game: Game, hinted: Int) -> List<Placement> {
     }
   }
 
-  rows = List.filled_by(game.rows.size, row => row)
-  right_rows = rows.filter(row => takings.trades_all_day(game, row))
   choices = finishes.all(game.market)
   best: read List<Placement>? = choices.min_by(finish => {
-    undone = right_rows.count(row => game.rows[row] != finish[row])
     replaces_word = game.rows[hinted]?.word != finish[hinted].word
-    (undone, replaces_word, finish != game.market.answers)
+    rare = rare_readings(game.market, finish)
+
+    // These are in order of importance. The last puts off a rare word that can't be avoided.
+    (stalls_undone(game, finish), replaces_word, rare.sum(), finish != game.market.answers, rare)
   })
 
   best else panic("a market's answers are a finish")
+}
+
+fn stalls_undone(game: Game, finish: [Placement]) -> Size {
+  require finish.size == game.rows.size
+  claim if is_finish(game.market, finish) { (result == 0) == is_finish_around(game, finish) }
+
+  var count: Size = 0
+  for row, laid in game.rows {
+    if laid != finish[row] and takings.trades_all_day(game, row) { count += 1 }
+  }
+
+  count
+}
+
+// How many of each stall's folds spell a rare word.
+fn rare_readings(market: Market, finish: [Placement]) -> List<Int> {
+  List.filled_by(finish.size, row => {
+    stall = market.stalls[row]
+    market.trains.count(train => not words.is_everyday(stall.reading(finish[row], train)))
+  })
 }

@@ -114,6 +114,63 @@ test "of two right stalls that can't both stay, hints undo just one" {
   check_hints(game)
 }
 
+fn rare_words(game: Game, row: Int, placement: Placement) -> Int {
+  readings = game.market.trains.map(train => game.market.stalls[row].reading(placement, train))
+  readings.size - readings.count(reading => words.is_everyday(reading))
+}
+
+// The fewest rare words, from `row` down, in a finish that keeps the right stalls.
+fn fewest_rare(game: Game, row: Int = 0, used: [Text] = []) -> Int? {
+  if row == game.rows.size { return 0 }
+  right_placements(game, row)
+    .filter_map(placement => {
+      if used.has(placement.word) { return none }
+      if takings.trades_all_day(game, row) and game.rows[row] != placement { return none }
+      below = try fewest_rare(game, row: row + 1, used: used + [placement.word])
+      some(below + rare_words(game, row, placement))
+    })
+    .min()
+}
+
+// Makes each stall right in each way, and follows the hints from there.
+fn check_rare_words(outing: Outing) {
+  bare = Game.new(outing.new_game().market)
+  for solved in 0..bare.rows.size {
+    for placement in right_placements(bare, solved) {
+      var game = copy bare
+      expect game.lay(placement.word, solved, placement.start)
+      unavoidable = fewest_rare(game) else continue
+      while next(game) is some(hint) { follow(edit game, hint) }
+
+      var rare = 0
+      for row, laid in game.rows {
+        rare += rare_words(game, row, laid else panic("a bare stall"))
+      }
+
+      expect rare == unavoidable
+    }
+  }
+}
+
+test "hints spell no more rare words than they must" {
+  check_rare_words(each(Outing.day(each(1..=days.size)), Outing.fair(each(0..10))))
+}
+
+test "a stall's own word is slid even if its fold is rare" {
+  // MARKET can only last on stall 2 as MART and MAR.
+  var game = Outing.day(3).new_game()
+  expect game.lay("subway", 0, 3) and game.lay("market", 1, 3)
+  expect next(game)
+    == Hint { help: :slide, row: 1, placement: Placement { word: "market", start: 1 } }
+}
+
+test "of two finishes with as many rare words, a hint starts on the one that puts them off" {
+  // One of stalls 2 and 5 has to read BOT, which is all that BOBCAT leaves there.
+  var game = Outing.day(5).new_game()
+  expect game.lay("bedroom", 0, 3) and game.lay("meadow", 3, 1)
+  expect next(game)?.placement.word == "sunlight"
+}
+
 // Each stall in turn gets its answer's word without its fold, and then the fold.
 fn check_hints_give_answers(take game: Game) {
   for row, answer in copy game.market.answers {

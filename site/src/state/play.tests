@@ -73,6 +73,19 @@ test "a hint slides a stall's own word if that can be part of a finish" {
   expect readings_of(tab, 1) == ["SWAY", "WAY"]
 }
 
+test "hints choose folds that spell everyday words" {
+  tab = open_tab("/?day=3")
+  lay(tab, "MARKET", 2)
+  tab.click("Slide MARKET left")
+  for _ in 0..7 {
+    expect readings_of(tab, 2) == ["MART", "MAR"]
+    tab.click("Hint")
+  }
+
+  expect tab.texts(css(".hint")) == ["Every stall is ready for the trains."]
+  expect not readings(tab).has("CARR") and not readings(tab).has("PEAN")
+}
+
 test "a hint that has to take a right stall's word says why" {
   tab = open_tab("/?day=6")
   lay(tab, "FORAGE", 1)
