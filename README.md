@@ -39,7 +39,7 @@ These are proved of the code in site/src/rules, for every call that returns:
 - A stall takes coins from a train exactly when that train leaves it a word in the dictionary, whatever the other trains and stalls do.
 - Three stars are given exactly when every stall trades all day, and until then there's always a hint.
 - A hint is for the topmost stall that isn't right. While the market can be finished around all the right stalls, it disturbs none of them, and its word, or the fold that it slides to, is part of such a finish. It slides the stall's own word whenever that word can be.
-- A hint is marked as taking a right stall's word exactly when it does, and with that stall. What the page then says is only tested.
+- A hint is marked as taking a right stall's word exactly when it does, and with that stall. That the page then lays the word and explains it is only tested.
 
 It's also proved, in site/src/scene/journey.stet, that a row counts as folded whenever any of a train's length is level with it.
 

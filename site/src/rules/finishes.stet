@@ -26,6 +26,7 @@ pub fn all(market: Market) -> List<List<Placement>> {
 
   var ways: List<List<Placement>> = [[]]
   for row in 0..market.stalls.size {
+    // `ways` has every way to fill the stalls above this one, and nothing else.
     invariant every laid: List<Placement> { ways.has(laid) == fills(market, row, laid) }
 
     ways = extended(ways, lasting_placements(market, row))
