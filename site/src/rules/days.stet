@@ -1,5 +1,5 @@
 // The twelve market days, which were made by hand.
-import ./folding { Column, Crossing, Placement, Train }
+import ./folding { Column, Crossing, Placement, Train, Word }
 import ./market { Market, Plan, Stall }
 import ./track
 
@@ -10,7 +10,7 @@ pub data Day {
   advice: Text,
   trains: List<Train>,
   map: List<Text>,
-  spares: List<Text> = [],
+  spares: List<Word> = [],
 }
 
 pub const days: List<Day> = [
@@ -178,7 +178,8 @@ pub fn Day.market(self) -> Market? {
     stalls.push(Stall { first, last: try Column.of(first + line.trim().size - 1), crossing })
 
     start = try column_where(line, mark => mark is not ' ' | '.')
-    answers.push(Placement { word: line.trim().replace(".", "").lower_ascii(), start })
+    word = try Word.of(line.trim().replace(".", "").lower_ascii())
+    answers.push(Placement { word, start })
   }
 
   cart = (answers.map(answer => answer.word) + @spares).sorted()

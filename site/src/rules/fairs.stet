@@ -1,7 +1,7 @@
 // Fairs are markets that are made up from a number, so there's no end to them, and a friend who has
 // the number gets the same one.
 import random { Rng }
-import ./folding { Column, Crossing, Placement, Train, column_count }
+import ./folding { Column, Crossing, Placement, Train, Word, column_count }
 import ./market { Market, Plan, Stall }
 import ./track
 import ./words
@@ -71,7 +71,7 @@ fn folds_neatly(stall: Stall, placement: Placement, train: Train) -> Bool {
 }
 
 // Two answers never have the same ending, as BAILED and BAWLED would.
-fn find_answer(stall: Stall, trains: [Train], stock: [Text], endings: Set<Text>) -> Placement? {
+fn find_answer(stall: Stall, trains: [Train], stock: [Word], endings: Set<Text>) -> Placement? {
   for word in stock {
     for placement in stall.placements(word) {
       is_neat = trains.all(train => folds_neatly(stall, placement, train))
@@ -93,7 +93,7 @@ fn trimmed(stall: Stall, answer: Placement, edit rng: Rng) -> Stall {
 }
 
 // A good spare gets past the first train, but can't last the day on any stall.
-fn is_red_herring(word: Str, stalls: [Stall], trains: [Train]) -> Bool {
+fn is_red_herring(word: Word, stalls: [Stall], trains: [Train]) -> Bool {
   var is_tempting = false
   for stall in stalls {
     for placement in stall.placements(word) {
@@ -105,8 +105,8 @@ fn is_red_herring(word: Str, stalls: [Stall], trains: [Train]) -> Bool {
   is_tempting
 }
 
-fn find_spares(stalls: [Stall], trains: [Train], stock: [Text]) -> List<Text> {
-  var spares = List<Text>()
+fn find_spares(stalls: [Stall], trains: [Train], stock: [Word]) -> List<Word> {
+  var spares = List<Word>()
   for word in stock {
     if spares.size == spare_count { break }
     if is_red_herring(word, stalls, trains) { spares.push(word) }

@@ -33,6 +33,12 @@ pub fn Crossing.span(self, train: Train) -> Span {
   claim result.end - result.first == train.width
   claim result.has(@rails)
 
+  // It reaches as far on each side of the rails, apart from an even train's odd letter.
+  spec on_left = @rails - result.first
+  spec on_right = result.end - 1 - @rails
+  claim on_right - on_left
+    == if train.width % 2 == 1 { 0 } else if @lean == :right { 1 } else { -1 }
+
   reach_left = if @lean == :left { train.width / 2 } else { (train.width - 1) / 2 }
   Span { first: @rails - reach_left, end: @rails - reach_left + train.width }
 }
@@ -49,8 +55,11 @@ pub proof fn wider_trains_cover_narrower(
   }
 }
 
+// Each letter is one byte, so a train can never cut one in two.
+pub type Word = Text where it.size <= column_count and it.is_ascii()
+
 // A word on a row of awnings, with its first letter in the column `start`.
-pub data Placement { word: Text, start: Column }
+pub data Placement { word: Word, start: Column }
 
 // A word while a train is passing.
 pub data Fold { left: Text, hidden: Text, right: Text }

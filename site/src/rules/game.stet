@@ -35,7 +35,7 @@ pub fn Game.is_empty(self) -> Bool { @rows.all(laid => laid is none) }
 pub fn Game.lay(edit self, word: Str, row: Int, start: Int) -> Bool {
   claim result
     == (0 <= row < @rows.size
-      and @market.cart.has(word)
+      and @market.offers(word)
       and @market.stalls[row].nearest(word, start) is not none)
   claim if result {
     @rows[row] == @market.stalls[row].nearest(word, start)
@@ -50,7 +50,7 @@ pub fn Game.lay(edit self, word: Str, row: Int, start: Int) -> Bool {
 
   claim identical(@market, old @market)
 
-  if not @market.cart.has(word) { return false }
+  if not @market.offers(word) { return false }
   stall = @market.stalls.get(row) else return false
   placement = stall.nearest(word, start) else return false
   @take_back(word)

@@ -25,7 +25,7 @@ test "a word leaves its old stall, and sends the one that it replaces back to th
 test "a word is refused if it isn't on the cart, or has no stall to go to" {
   var game = game_of_day(6)
   expect game.lay_centered("deprive", 0)
-  expect not game.lay_centered("planet", 1)
+  for word in ["planet", "", "pâlace", "palacepalace"] { expect not game.lay_centered(word, 1) }
   expect not game.lay_centered("deprive", 4) and not game.lay_centered("deprive", -1)
   expect words_of(game) == ["deprive", "-", "-", "-"]
 }

@@ -1,5 +1,5 @@
 // A day's puzzle: its stalls, its timetable and the words on its cart.
-import ./folding { Column, Crossing, Placement, Train }
+import ./folding { Column, Crossing, Placement, Train, Word }
 import ./words
 
 // A row of awnings, from the column `first` to the column `last`.
@@ -17,7 +17,7 @@ pub proof fn no_word_dodges_a_train(stall: Stall, placement: Placement, train: T
 }
 
 // Returns the place for a word that's closest to the wanted start, or none if it can't fit here.
-pub fn Stall.nearest(self, word: Str, wanted: Int) -> Placement? {
+pub fn Stall.nearest(self, word: Word, wanted: Int) -> Placement? {
   claim if result is some(found) { found.word == word and @holds(found) }
   claim every start: Column {
     if @holds(Placement { word, start }) {
@@ -32,7 +32,7 @@ pub fn Stall.nearest(self, word: Str, wanted: Int) -> Placement? {
 }
 
 // Every way to lay a word here, from left to right.
-pub fn Stall.placements(self, word: Str) -> List<Placement> {
+pub fn Stall.placements(self, word: Word) -> List<Placement> {
   claim every placement: Placement {
     result.has(placement) == (placement.word == word and @holds(placement))
   }
@@ -58,6 +58,8 @@ pub fn Stall.reading(self, placement: Placement, train: Train) -> Text {
 }
 
 pub fn Stall.survives(self, placement: Placement, train: Train) -> Bool {
+  claim never panics
+
   words.is_word(@reading(placement, train))
 }
 
@@ -69,14 +71,14 @@ pub fn Stall.survives_all(self, placement: Placement, trains: [Train]) -> Bool {
 pub data Plan {
   stalls: List<Stall>,
   trains: List<Train>,
-  cart: List<Text>,
+  cart: List<Word>,
   answers: List<Placement>,
 }
 
 pub type Market {
   pub readonly stalls: List<Stall>,
   pub readonly trains: List<Train>,
-  pub readonly cart: List<Text>,
+  pub readonly cart: List<Word>,
   pub readonly answers: List<Placement>,
 }
   claim @stalls.size > 0 and @trains.size > 0 and @answers.size == @stalls.size
@@ -92,6 +94,9 @@ pub type Market {
   claim every row in 0..@answers.size {
     every earlier in 0..row { @answers[earlier].word != @answers[row].word }
   }
+
+// Saved words come through here, so `text` may be anything.
+pub fn Market.offers(self, text: Str) -> Bool { Word.of(text) is some(word) and @cart.has(word) }
 
 // This is the only way to make a Market, so a puzzle that can't be solved is never shown.
 pub fn Market.checked(take plan: Plan) -> Market? {

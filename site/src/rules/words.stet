@@ -1,22 +1,23 @@
 // The built-in words. A train can only meet a word from the stock, so the dictionary holds just
 // those and the English words that a train can leave of them. Whoever adds to the stock has to add
 // what its folds spell to one of the other two lists.
+import ./folding { Word }
 
 const stock_text: Str = embed "words/stock.txt"
 const everyday_text: Str = embed "words/everyday.txt"
 const rare_text: Str = embed "words/rare.txt"
 
-fn list_of(text: Str) -> List<Text> {
-  var found = List<Text>()
+fn list_of(text: Str) -> List<Word> {
+  var found = List<Word>()
   for word in text.words() { found.push(word) }
   found
 }
 
 // The words that a market can hand to the player.
-pub const stock: List<Text> = list_of(stock_text)
+pub const stock: List<Word> = list_of(stock_text)
 
-const everyday: Set<Text> = Set.of(stock + list_of(everyday_text))
-const rare: Set<Text> = Set.of(list_of(rare_text))
+const everyday: Set<Word> = Set.of(stock + list_of(everyday_text))
+const rare: Set<Word> = Set.of(list_of(rare_text))
 
 // A rare word keeps a stall trading like any other, but a generated puzzle never depends on one.
 pub fn is_everyday(text: Str) -> Bool { everyday.has(text) }
