@@ -1,14 +1,17 @@
 import ./days { days }
 
-// Day 1 has three stalls, and its trains are one and two letters wide.
-fn opening_day(laid: [(Str, Int)]) -> Game {
-  var game = Game.new(days[0].market() else panic("day 1 has no market"))
+// Lays these words from the top stall down.
+fn day_with(day: Int, laid: [(Str, Int)]) -> Game {
+  var game = Game.new(days[day - 1].market() else panic("day {day} has no market"))
   for row, (word, start) in laid {
     if not game.lay(word, row, start) { panic("{word} doesn't fit") }
   }
 
   game
 }
+
+// Day 1 has three stalls, and its trains are one and two letters wide.
+fn opening_day(laid: [(Str, Int)]) -> Game { day_with(1, laid) }
 
 test "an empty market takes nothing" {
   game = opening_day([])
@@ -27,8 +30,8 @@ test "a stall that trades for one train can still fail the next" {
   expect game.market.trains.map(train => from_train(game, train)) == [1, 0]
 }
 
-fn score(laid: [(Str, Int)]) -> (Int, Int) {
-  game = opening_day(laid)
+fn score(laid: [(Str, Int)], day: Int = 1) -> (Int, Int) {
+  game = day_with(day, laid)
   (from_day(game), stars(game))
 }
 
@@ -38,4 +41,12 @@ test "stars are given at a half, three quarters and all of the takings" {
   expect score([("planet", 2), ("spoon", 4)]) == (6, 1)
   expect score([("planet", 2), ("spoon", 4), ("beard", 5)]) == (7, 2)
   expect score([("planet", 2), ("spoon", 4), ("beard", 3)]) == (9, 3)
+}
+
+test "exactly a half earns one star, and exactly three quarters earn two" {
+  // Day 2 has 12 coins. CASTLE on the top stall only lasts as CASE, and GAMBLE only as GAME.
+  expect score([("castle", 1), ("petal", 3)], day: 2) == (5, 0)
+  expect score([("flour", 3), ("petal", 3)], day: 2) == (6, 1)
+  expect score([("flour", 3), ("petal", 3), ("gamble", 2)], day: 2) == (8, 1)
+  expect score([("flour", 3), ("petal", 3), ("castle", 2)], day: 2) == (9, 2)
 }
