@@ -45,6 +45,9 @@ test "the keys alone can lay a word, slide it, move it and take it back" {
   expect tab.is_focused(css("#laid-beard"))
   tab.press("down")
   tab.press("down")
+  tab.press("up")
+  expect tab.is_focused("BEARD on stall 2")
+  tab.press("down")
   expect tab.is_focused("BEARD on stall 3") and hinged(tab, "BEARD") == "EA"
   tab.press("left")
   tab.press("left")

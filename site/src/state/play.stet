@@ -1,6 +1,6 @@
 // The market that's open, and what the player does to its stalls.
 import widgets/toasts
-import ../rules/game { Game }
+import ../rules/game { Game, Step }
 import ../rules/hints
 import ../rules/outings { Outing }
 import ./progress
@@ -53,9 +53,9 @@ pub fn put_down(row: Int) {
 
 pub fn take_back(word: Str) { change(it => it.take_back(word)) }
 
-pub fn slide(word: Str, step: Int) { change(it => it.slide(word, step)) }
+pub fn slide(word: Str, step: Step) { change(it => it.slide(word, step)) }
 
-pub fn move_to_bare_stall(word: Str, step: Int) { change(it => it.move_to_bare_stall(word, step)) }
+pub fn move_to_bare_stall(word: Str, step: Step) { change(it => it.move_to_bare_stall(word, step)) }
 
 pub fn rearrange(next: Game) { change(it => it = next) }
 
