@@ -45,13 +45,17 @@ pub fn market(number: Int) -> Market? {
   Market.checked(Plan { stalls, trains, cart, answers })
 }
 
+// Stet keeps `below`, `float` and `shuffle` the same from one release to the next, but doesn't
+// promise that of `Rng.between` or `Rng.chance`. So fairs use only those three.
+fn between(edit rng: Rng, low: Int, high: Int) -> Int { low + rng.below(high - low + 1) }
+
 fn winding_rails(edit rng: Rng) -> List<Column> {
-  var column: Column = rng.between(leftmost_rails + 1, rightmost_rails - 1)
-  var step = if rng.chance(0.5) { 1 } else { -1 }
+  var column: Column = between(edit rng, leftmost_rails + 1, rightmost_rails - 1)
+  var step = if rng.float() < 0.5 { 1 } else { -1 }
   var rails = List<Column>()
   for _ in 0..stall_count {
     rails.push(column)
-    if rng.chance(0.35) { step = -step }
+    if rng.float() < 0.35 { step = -step }
     if not leftmost_rails <= column + step <= rightmost_rails { step = -step }
     column += step
   }
@@ -86,9 +90,10 @@ fn find_answer(stall: Stall, trains: [Train], stock: [Word], endings: Set<Text>)
 fn trimmed(stall: Stall, answer: Placement, edit rng: Rng) -> Stall {
   spare_awnings = column_count - longest_word
   room_on_right = column_count - answer.start - answer.word.size
-  from_left = rng.between(0, min(answer.start, stall.crossing.rails - 2).clamp(0, spare_awnings))
+  from_left =
+    between(edit rng, 0, min(answer.start, stall.crossing.rails - 2).clamp(0, spare_awnings))
   most_from_right = min(room_on_right, stall.last - stall.crossing.rails - 2)
-  from_right = rng.between(0, min(most_from_right, spare_awnings - from_left))
+  from_right = between(edit rng, 0, min(most_from_right, spare_awnings - from_left))
   Stall { ..stall, first: from_left, last: stall.last - from_right }
 }
 

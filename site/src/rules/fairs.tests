@@ -1,3 +1,6 @@
+import codec
+import sha256
+
 // This reads a stall letter by letter, without the game's own folding.
 fn plain_reading(stall: Stall, placement: Placement, train: Train) -> Text {
   // These are in half columns, so that a train of even width has a whole number for its middle.
@@ -40,6 +43,63 @@ test "every date in 2027 makes a fair" {
 test "a number always makes the same fair, and the next one makes another" {
   expect market(7) == market(7)
   expect market(7) != market(8)
+}
+
+// All that a player sees of a fair, and its answers. The stalls are drawn as a day's map is.
+fn drawing(number: Int) -> List<Text> {
+  fair = market(number) else panic("fair {number} has no market")
+  var lines: List<Text> = [fair.trains.map(train => train.name).join(" "), fair.cart.join(" ")]
+  for row, stall in fair.stalls {
+    answer = fair.answers[row]
+    var line = " ".repeat(stall.first) + ".".repeat(answer.start - stall.first)
+    for i, letter in answer.word.bytes {
+      line.push(
+        if answer.start + i == stall.crossing.rails { letter.upper_ascii() } else { letter }
+      )
+    }
+
+    line.add(".".repeat(stall.last + 1 - line.size))
+    lines.push("{line.pad_end(column_count)} {stall.crossing.lean.name}")
+  }
+
+  lines
+}
+
+fn digest(text: Str) -> Text { codec.hex(sha256.sha256(text))[..16] }
+
+// Players have shared fairs by their numbers, and their stars are saved by them. So if one of the
+// next three tests fails, undo the change, and don't copy the new answer into it.
+test "the fair of 9 January 2027 is as it was that day" {
+  expect drawing(20270109) == [
+    "milk local",
+    "browsers burst garble mopeds pastels retread splat",
+    "   ..sPlat. right",
+    "   mopeDs.. left",
+    "   .buRst.. right",
+    "..pasteLs.. left",
+    "  ..gaRble  right",
+  ]
+}
+
+test "every number gives the fair that it always has" {
+  set_time_limit(120s)
+  var small = List<Text>(), dated = List<Text>()
+  for number in 0..=300 { small.append(drawing(number)) }
+  for day in 1..=31 { dated.append(drawing(20270100 + day)) }
+  largest = drawing(99_999) + drawing(Int.max_value())
+  expect [small, dated, largest].map(lines => digest(lines.join("\n")))
+    == ["5dad0ff44b5ca613", "2e83a4a32f801514", "e84f9436b286a042"]
+}
+
+const stock_text: Str = embed "words/stock.txt"
+const everyday_text: Str = embed "words/everyday.txt"
+const rare_text: Str = embed "words/rare.txt"
+
+// One more word could change just a few fairs, and none of those above.
+test "fairs are made from the words that they always were" {
+  word_lists = [stock_text, everyday_text, rare_text]
+  expect word_lists.map(list => digest(list.words().list().join(" ")))
+    == ["4987b7609a461bab", "e4ee93c63d5b129c", "0daea8a269e74c20"]
 }
 
 // The rails turn back at their outermost columns, so a train only leans inward there.

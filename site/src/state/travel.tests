@@ -1,6 +1,7 @@
 import test_tabs { BrowserTab, css, open_tab, wait }
 import time
 import ../helpers { Silence, hinged, lay, readings, run_trains, verdicts }
+import ../rules/outings { Outing }
 import ./speaker { Speaker }
 
 with test_tabs, Speaker = Silence {}
@@ -72,6 +73,24 @@ test "a fair's address gives someone else the same fair" {
   expect title(tab).starts_with("Fair no. ") and tab.count(css(".tag")) == 7
   friend = open_tab(tab.address(), browser: "friend")
   expect friend.texts(css(".tag")) == tab.texts(css(".tag"))
+}
+
+// A page runs as JavaScript, whose numbers aren't those of the rules' own tests.
+test "a fair is the same in the browser, even with the largest number" {
+  tab = open_tab("/?fair=20270109")
+  expect tab.texts(css(".tag")).join(" ") == "BROWSERS BURST GARBLE MOPEDS PASTELS RETREAD SPLAT"
+  tab.visit("/?fair={Int.max_value()}")
+  largest = Outing.fair(Int.max_value()).new_game().market
+  expect tab.texts(css(".tag")) == largest.cart.map(word => word.upper_ascii())
+}
+
+test "stars that were saved for a fair belong to its number, and to no other market" {
+  tab = open_tab("/?fair=7")
+  tab.store(:local, "railway-market", `{"markets":{"fair 7":{"best":2},"day 8":{"best":1}}}`)
+  for (address, stars) in [("fair=7", 2), ("day=7", 0), ("fair=8", 0), ("day=8", 1)] {
+    tab.visit("/?{address}")
+    expect tab.attribute(css(".notice .stars"), "aria-label") == "{stars} of 3 stars"
+  }
 }
 
 test "a mistyped address opens the first day" {
