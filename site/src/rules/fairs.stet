@@ -2,7 +2,7 @@
 // the number gets the same one.
 import random { Rng }
 import ./folding { Column, Crossing, Placement, Train, Word, column_count }
-import ./market { Market, Plan, Stall }
+import ./market { Market, Plan, Stall, can_last, is_sound }
 import ./track
 import ./words
 
@@ -26,13 +26,20 @@ const timetables: List<List<Train>> = [
 
 // The search only proposes a plan, and `Market.checked` decides whether it can be solved.
 pub fn market(number: Int) -> Market? {
+  // The page says that five of the cart's words can last the day.
+  claim if result is some(fair) {
+    fair.stalls.size == 5 and fair.cart.count(word => can_last(word, fair.stalls, fair.trains)) == 5
+  }
+
   var rng = random.new(number)
   trains = timetables[rng.below(timetables.size)]
   var stock = copy words.stock
   rng.shuffle(edit stock)
 
   var stalls = List<Stall>(), answers = List<Placement>(), endings = Set<Text>()
-  for crossing in track.crossings(winding_rails(edit rng)) {
+  for row, crossing in track.crossings(winding_rails(edit rng)) {
+    invariant stalls.size == row and answers.size == row
+
     whole_row = Stall { first: 0, last: column_count - 1, crossing }
     answer = try find_answer(whole_row, trains, stock, endings)
     endings.add(ending(whole_row, answer, trains))
@@ -42,6 +49,19 @@ pub fn market(number: Int) -> Market? {
   }
 
   cart = (answers.map(answer => answer.word) + find_spares(stalls, trains, stock)).sorted()
+  spec needed = answers.map(answer => answer.word)
+  spec spares = find_spares(stalls, trains, stock)
+  prove spares.count(word => can_last(word, stalls, trains)) == 0
+  prove if is_sound(Plan { stalls, trains, cart, answers }) {
+    needed.count(word => can_last(word, stalls, trains)) == 5
+  } by {
+    prove every row, word in needed { can_last(word, stalls, trains) } by {
+      prove stalls[row].holds(answers[row])
+    }
+  }
+
+  prove cart.count(word => can_last(word, stalls, trains))
+    == (needed + spares).count(word => can_last(word, stalls, trains))
   Market.checked(Plan { stalls, trains, cart, answers })
 }
 
@@ -50,6 +70,8 @@ pub fn market(number: Int) -> Market? {
 fn between(edit rng: Rng, low: Int, high: Int) -> Int { low + rng.below(high - low + 1) }
 
 fn winding_rails(edit rng: Rng) -> List<Column> {
+  claim result.size == stall_count
+
   var column: Column = between(edit rng, leftmost_rails + 1, rightmost_rails - 1)
   var step = if rng.float() < 0.5 { 1 } else { -1 }
   var rails = List<Column>()
@@ -99,6 +121,8 @@ fn trimmed(stall: Stall, answer: Placement, edit rng: Rng) -> Stall {
 
 // A good spare gets past the first train, but can't last the day on any stall.
 fn is_red_herring(word: Word, stalls: [Stall], trains: [Train]) -> Bool {
+  claim if result { not can_last(word, stalls, trains) }
+
   var is_tempting = false
   for stall in stalls {
     for placement in stall.placements(word) {
@@ -111,6 +135,8 @@ fn is_red_herring(word: Word, stalls: [Stall], trains: [Train]) -> Bool {
 }
 
 fn find_spares(stalls: [Stall], trains: [Train], stock: [Word]) -> List<Word> {
+  claim every word in result { not can_last(word, stalls, trains) }
+
   var spares = List<Word>()
   for word in stock {
     if spares.size == spare_count { break }

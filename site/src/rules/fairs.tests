@@ -14,9 +14,18 @@ fn plain_reading(stall: Stall, placement: Placement, train: Train) -> Text {
   reading
 }
 
+fn plainly_lasts(fair: Market, word: Word) -> Bool {
+  fair.stalls.any(stall => {
+    stall.placements(word).any(placement => {
+      fair.trains.all(train => words.is_word(plain_reading(stall, placement, train)))
+    })
+  })
+}
+
 fn check_fair(number: Int) {
   fair = market(number) else panic("fair {number} has no market")
   expect fair.stalls.size == 5 and Set.of(fair.cart).size == 7
+  expect fair.cart.count(word => plainly_lasts(fair, word)) == 5
   for row, stall in fair.stalls {
     for train in fair.trains {
       expect words.is_everyday(plain_reading(stall, fair.answers[row], train))
@@ -32,6 +41,11 @@ fn check_fair(number: Int) {
 }
 
 test "any number makes a fair that everyday words can solve" (number: Int) { check_fair(number) }
+
+test "five of the seven words can last the day in each of the first 300 fairs" {
+  set_time_limit(120s)
+  for number in 1..=300 { check_fair(number) }
+}
 
 test "every date in 2027 makes a fair" {
   set_time_limit(120s)

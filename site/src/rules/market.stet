@@ -67,12 +67,35 @@ pub fn Stall.survives_all(self, placement: Placement, trains: [Train]) -> Bool {
   trains.all(train => @survives(placement, train))
 }
 
+// Whether there's some way to lay a word on one of these stalls so that it trades all day.
+pub spec fn can_last(word: Word, stalls: [Stall], trains: [Train]) -> Bool {
+  any stall in stalls {
+    any placement: Placement {
+      placement.word == word and stall.holds(placement) and stall.survives_all(placement, trains)
+    }
+  }
+}
+
 // What someone proposes for a market. `answers` has a word for each stall.
 pub data Plan {
   stalls: List<Stall>,
   trains: List<Train>,
   cart: List<Word>,
   answers: List<Placement>,
+}
+
+pub spec fn is_sound(plan: Plan) -> Bool {
+  Plan { stalls, trains, cart, answers } = plan
+  stalls.size > 0
+    and trains.size > 0
+    and answers.size == stalls.size
+    and (every i in 1..trains.size { trains[i - 1].width < trains[i].width })
+    and answers.all_distinct(answer => answer.word)
+    and every row, answer in answers {
+      cart.has(answer.word)
+        and stalls[row].holds(answer)
+        and stalls[row].survives_all(answer, trains)
+    }
 }
 
 pub type Market {
@@ -100,6 +123,16 @@ pub fn Market.offers(self, text: Str) -> Bool { Word.of(text) is some(word) and 
 
 // This is the only way to make a Market, so a puzzle that can't be solved is never shown.
 pub fn Market.checked(take plan: Plan) -> Market? {
+  claim (result is not none) == is_sound(old plan)
+  claim if result is some(made) {
+    identical(old plan, Plan {
+      stalls: made.stalls,
+      trains: made.trains,
+      cart: made.cart,
+      answers: made.answers,
+    })
+  }
+
   Plan { stalls, trains, cart, answers } = take plan
   if stalls.is_empty() or trains.is_empty() or answers.size != stalls.size { return none }
   for i in 1..trains.size {
