@@ -162,6 +162,10 @@ pub const days: List<Day> = [
   },
 ]
 
+// The build makes each day's market, so a day that can't be won is never released.
+const has_every_market: Bool = days.all(day => day.market() is not none)
+claim has_every_market
+
 fn column_where(line: Str, is_wanted: fn(u8) -> Bool) -> Column? {
   Column.of(try line.bytes.find_where(is_wanted))
 }

@@ -6,6 +6,8 @@ import ./market { Market, Plan, Stall, can_last, is_sound }
 import ./track
 import ./words
 
+part proofs/fairs
+
 const stall_count = 5
 const spare_count = 2
 const longest_word = 8
@@ -26,9 +28,20 @@ const timetables: List<List<Train>> = [
 
 // The search only proposes a plan, and `Market.checked` decides whether it can be solved.
 pub fn market(number: Int) -> Market? {
+  // Every number makes a fair. The build works out the condition, in `has_passed_survey`.
+  claim if is_stock_enough() { result is not none }
+  claim never panics
+
   // The page says that five of the cart's words can last the day.
   claim if result is some(fair) {
     fair.stalls.size == 5 and fair.cart.count(word => can_last(word, fair.stalls, fair.trains)) == 5
+  }
+
+  // Its answers fold to everyday words.
+  claim if result is some(fair) {
+    every row, stall in fair.stalls {
+      every train in fair.trains { words.is_everyday(stall.reading(fair.answers[row], train)) }
+    }
   }
 
   var rng = random.new(number)
@@ -38,13 +51,21 @@ pub fn market(number: Int) -> Market? {
 
   var stalls = List<Stall>(), answers = List<Placement>(), endings = Set<Text>()
   for row, crossing in track.crossings(winding_rails(edit rng)) {
-    invariant stalls.size == row and answers.size == row
+    invariant stalls.size == row and answers.size == row and endings.size <= row
+    invariant every word: Word {
+      stock.has(word) == (words.stock.has(word) and not answers.any(it => it.word == word))
+    }
 
-    whole_row = Stall { first: 0, last: column_count - 1, crossing }
-    answer = try find_answer(whole_row, trains, stock, endings)
-    endings.add(ending(whole_row, answer, trains))
+    invariant answers.all_distinct(it => it.word)
+    invariant every i, answer in answers { is_neat(stalls[i], answer, trains) }
+
+    prove possible_crossings.has(crossing)
+    proof if is_stock_enough() { an_answer_is_left(crossing, trains, answers, endings) }
+    stall = whole_row(crossing)
+    answer = try find_answer(stall, trains, stock, endings)
+    endings.add(ending(stall, answer, trains))
     stock.retain(word => word != answer.word)
-    stalls.push(trimmed(whole_row, answer, edit rng))
+    stalls.push(trimmed(stall, answer, edit rng))
     answers.push(answer)
   }
 
@@ -52,14 +73,16 @@ pub fn market(number: Int) -> Market? {
   spec needed = answers.map(answer => answer.word)
   spec spares = find_spares(stalls, trains, stock)
   prove spares.count(word => can_last(word, stalls, trains)) == 0
-  prove if is_sound(Plan { stalls, trains, cart, answers }) {
-    needed.count(word => can_last(word, stalls, trains)) == 5
-  } by {
-    prove every row, word in needed { can_last(word, stalls, trains) } by {
-      prove stalls[row].holds(answers[row])
-    }
+  prove every row, answer in answers {
+    stalls[row].survives_all(answer, trains) and cart.has(answer.word)
   }
 
+  prove is_sound(Plan { stalls, trains, cart, answers })
+  prove every row, word in needed { can_last(word, stalls, trains) } by {
+    prove stalls[row].holds(answers[row])
+  }
+
+  prove needed.count(word => can_last(word, stalls, trains)) == 5
   prove cart.count(word => can_last(word, stalls, trains))
     == (needed + spares).count(word => can_last(word, stalls, trains))
   Market.checked(Plan { stalls, trains, cart, answers })
@@ -71,6 +94,8 @@ fn between(edit rng: Rng, low: Int, high: Int) -> Int { low + rng.below(high - l
 
 fn winding_rails(edit rng: Rng) -> List<Column> {
   claim result.size == stall_count
+  claim every column in result { leftmost_rails <= column <= rightmost_rails }
+  claim every row in 1..stall_count { (result[row] - result[row - 1]).abs() == 1 }
 
   var column: Column = between(edit rng, leftmost_rails + 1, rightmost_rails - 1)
   var step = if rng.float() < 0.5 { 1 } else { -1 }
@@ -85,8 +110,12 @@ fn winding_rails(edit rng: Rng) -> List<Column> {
   rails
 }
 
+fn whole_row(crossing: Crossing) -> Stall { Stall { first: 0, last: column_count - 1, crossing } }
+
 // What the day's last train leaves of a word.
 fn ending(stall: Stall, placement: Placement, trains: [Train]) -> Text {
+  require trains.size > 0
+
   stall.reading(placement, trains[trains.size - 1])
 }
 
@@ -96,12 +125,27 @@ fn folds_neatly(stall: Stall, placement: Placement, train: Train) -> Bool {
   not fold.left.is_empty() and not fold.right.is_empty() and words.is_everyday(fold.reading())
 }
 
+fn is_neat(stall: Stall, placement: Placement, trains: [Train]) -> Bool {
+  stall.holds(placement) and trains.all(train => folds_neatly(stall, placement, train))
+}
+
 // Two answers never have the same ending, as BAILED and BAWLED would.
 fn find_answer(stall: Stall, trains: [Train], stock: [Word], endings: Set<Text>) -> Placement? {
+  require trains.size > 0
+  claim match result {
+    some(found) => stock.has(found.word) and is_neat(stall, found, trains)
+    none => every placement: Placement {
+      if stock.has(placement.word) and is_neat(stall, placement, trains) {
+        endings.has(ending(stall, placement, trains))
+      }
+    }
+  }
+
   for word in stock {
     for placement in stall.placements(word) {
-      is_neat = trains.all(train => folds_neatly(stall, placement, train))
-      if is_neat and not endings.has(ending(stall, placement, trains)) { return placement }
+      if is_neat(stall, placement, trains) and not endings.has(ending(stall, placement, trains)) {
+        return placement
+      }
     }
   }
 
@@ -110,6 +154,10 @@ fn find_answer(stall: Stall, trains: [Train], stock: [Word], endings: Set<Text>)
 
 // Takes a few awnings off the ends, but leaves the answer's, and room for the longest word.
 fn trimmed(stall: Stall, answer: Placement, edit rng: Rng) -> Stall {
+  require stall == whole_row(stall.crossing) and stall.holds(answer)
+  require leftmost_rails <= stall.crossing.rails <= rightmost_rails
+  claim result.crossing == stall.crossing and result.holds(answer)
+
   spare_awnings = column_count - longest_word
   room_on_right = column_count - answer.start - answer.word.size
   from_left =

@@ -117,7 +117,7 @@ test "fairs are made from the words that they always were" {
 }
 
 // The rails turn back at their outermost columns, so a train only leans inward there.
-fn possible_crossings() -> Set<Crossing> {
+fn seen_crossings() -> Set<Crossing> {
   var found = Set<Crossing>()
   for number in 0..200 {
     var rng = random.new(number)
@@ -130,8 +130,8 @@ fn possible_crossings() -> Set<Crossing> {
 // Each earlier stall uses up one word and one ending, so nine choices always leave one for the
 // last.
 test "each timetable has enough words, wherever the rails are" {
-  crossings = possible_crossings()
-  expect crossings.size == 8
+  crossings = seen_crossings()
+  expect crossings == Set.of(possible_crossings)
   for trains in timetables {
     for crossing in crossings {
       stall = Stall { first: 0, last: column_count - 1, crossing }
