@@ -28,8 +28,11 @@ const timetables: List<List<Train>> = [
 
 // The search only proposes a plan, and `Market.checked` decides whether it can be solved.
 pub fn market(number: Int) -> Market? {
-  // Every number makes a fair. The build works out the condition, in `has_passed_survey`.
-  claim if is_stock_enough() { result is not none }
+  // Every number makes a fair of seven words. A test checks the condition, by `survey_stock`.
+  claim if is_stock_enough() {
+    result is some(fair) and fair.cart.size == 7 and fair.cart.all_distinct(word => word)
+  }
+
   claim never panics
 
   // The page says that five of the cart's words can last the day.
@@ -48,44 +51,65 @@ pub fn market(number: Int) -> Market? {
   trains = timetables[rng.below(timetables.size)]
   var stock = copy words.stock
   rng.shuffle(edit stock)
+  proof if is_stock_enough() {
+    unfold is_stock_enough()
+    permutation_distinct(words.stock, stock, word => word)
+  }
 
   var stalls = List<Stall>(), answers = List<Placement>(), endings = Set<Text>()
   for row, crossing in track.crossings(winding_rails(edit rng)) {
-    invariant stalls.size == row and answers.size == row and endings.size <= row
-    invariant every word: Word {
-      stock.has(word) == (words.stock.has(word) and not answers.any(it => it.word == word))
-    }
-
-    invariant answers.all_distinct(it => it.word)
-    invariant every i, answer in answers { is_neat(stalls[i], answer, trains) }
+    invariant stalls.size == row and endings.size <= row
+    invariant is_laid_out(stalls, trains, answers) and is_rest_of_stock(stock, answers)
+    invariant if is_stock_enough() { stock.all_distinct(word => word) }
 
     prove possible_crossings.has(crossing)
     proof if is_stock_enough() { an_answer_is_left(crossing, trains, answers, endings) }
     stall = whole_row(crossing)
     answer = try find_answer(stall, trains, stock, endings)
     endings.add(ending(stall, answer, trains))
+    proof filter_keeps_distinct(stock, word => word != answer.word)
     stock.retain(word => word != answer.word)
     stalls.push(trimmed(stall, answer, edit rng))
     answers.push(answer)
   }
 
-  cart = (answers.map(answer => answer.word) + find_spares(stalls, trains, stock)).sorted()
-  spec needed = answers.map(answer => answer.word)
-  spec spares = find_spares(stalls, trains, stock)
-  prove spares.count(word => can_last(word, stalls, trains)) == 0
-  prove every row, answer in answers {
-    stalls[row].survives_all(answer, trains) and cart.has(answer.word)
-  }
-
+  cart = load_cart(stalls, trains, answers, stock)
+  proof neat_answers_last(stalls, trains, answers)
   prove is_sound(Plan { stalls, trains, cart, answers })
-  prove every row, word in needed { can_last(word, stalls, trains) } by {
-    prove stalls[row].holds(answers[row])
+  Market.checked(Plan { stalls, trains, cart, answers })
+}
+
+fn load_cart(
+  stalls: [Stall],
+  trains: List<Train>,
+  answers: [Placement],
+  stock: [Word],
+) -> List<Word> {
+  proved require timetables.has(trains) and stalls.size == stall_count
+  proved require is_laid_out(stalls, trains, answers) and is_rest_of_stock(stock, answers)
+  claim every answer in answers { result.has(answer.word) }
+  claim result.count(word => can_last(word, stalls, trains)) == stall_count
+  claim if is_stock_enough() and stock.all_distinct(word => word) {
+    result.size == stall_count + spare_count and result.all_distinct(word => word)
   }
 
-  prove needed.count(word => can_last(word, stalls, trains)) == 5
-  prove cart.count(word => can_last(word, stalls, trains))
-    == (needed + spares).count(word => can_last(word, stalls, trains))
-  Market.checked(Plan { stalls, trains, cart, answers })
+  needed = answers.map(answer => answer.word)
+  spares = find_spares(stalls, trains, stock)
+  proof {
+    neat_answers_last(stalls, trains, answers)
+    prove needed.count(word => can_last(word, stalls, trains)) == stall_count
+    prove spares.count(word => can_last(word, stalls, trains)) == 0
+    count_join(needed, spares, word => can_last(word, stalls, trains))
+    if is_stock_enough() and stock.all_distinct(word => word) {
+      spares_are_left(stalls, trains, answers, stock)
+      prove spares.size == spare_count and spares.all_distinct(word => word)
+      prove (needed + spares).all_distinct(word => word)
+    }
+  }
+
+  loaded = needed + spares
+  proof permutation_distinct(loaded, loaded.sorted(), word => word)
+  loaded.sorted()
 }
 
 // Stet keeps `below`, `float` and `shuffle` the same from one release to the next, but doesn't
@@ -157,6 +181,8 @@ fn trimmed(stall: Stall, answer: Placement, edit rng: Rng) -> Stall {
   require stall == whole_row(stall.crossing) and stall.holds(answer)
   require leftmost_rails <= stall.crossing.rails <= rightmost_rails
   claim result.crossing == stall.crossing and result.holds(answer)
+  claim result.last - result.first + 1 >= longest_word
+  claim result.first <= stall.crossing.rails - 2 and stall.crossing.rails + 2 <= result.last
 
   spare_awnings = column_count - longest_word
   room_on_right = column_count - answer.start - answer.word.size
@@ -167,23 +193,30 @@ fn trimmed(stall: Stall, answer: Placement, edit rng: Rng) -> Stall {
   Stall { ..stall, first: from_left, last: stall.last - from_right }
 }
 
+fn fails_everywhere(word: Word, stall: Stall, trains: [Train]) -> Bool {
+  stall.placements(word).all(placement => not stall.survives_all(placement, trains))
+}
+
+fn tempts(stall: Stall, word: Word, train: Train) -> Bool {
+  stall.placements(word).any(placement => folds_neatly(stall, placement, train))
+}
+
 // A good spare gets past the first train, but can't last the day on any stall.
 fn is_red_herring(word: Word, stalls: [Stall], trains: [Train]) -> Bool {
-  claim if result { not can_last(word, stalls, trains) }
+  require trains.size > 0
+  claim result
+    == (not can_last(word, stalls, trains)
+      and any stall in stalls { tempts(stall, word, trains[0]) })
 
-  var is_tempting = false
-  for stall in stalls {
-    for placement in stall.placements(word) {
-      if stall.survives_all(placement, trains) { return false }
-      if folds_neatly(stall, placement, trains[0]) { is_tempting = true }
-    }
-  }
-
-  is_tempting
+  stalls.all(stall => fails_everywhere(word, stall, trains))
+    and stalls.any(stall => tempts(stall, word, trains[0]))
 }
 
 fn find_spares(stalls: [Stall], trains: [Train], stock: [Word]) -> List<Word> {
-  claim every word in result { not can_last(word, stalls, trains) }
+  require trains.size > 0
+  spec red_herrings = stock.filter(word => is_red_herring(word, stalls, trains))
+  claim result == red_herrings[..min(spare_count, red_herrings.size)]
+  claim every word in result { stock.has(word) and not can_last(word, stalls, trains) }
 
   var spares = List<Word>()
   for word in stock {

@@ -144,3 +144,9 @@ test "each timetable has enough words, wherever the rails are" {
     }
   }
 }
+
+// The proof that every number makes a fair rests on this, which tries every case.
+test "the stock has answers and spares to fall back on, whatever is drawn" {
+  set_time_limit(120s)
+  expect survey_stock()
+}
