@@ -19,6 +19,43 @@ spec fn is_finish_around(game: Game, finish: [Placement]) -> Bool {
   }
 }
 
+spec fn undoes(game: Game, finish: [Placement], row: Int) -> Bool {
+  takings.trades_all_day(game, row) and game.rows[row] != finish[row]
+}
+
+spec fn undone(game: Game, finish: [Placement]) -> Int {
+  range_list(0, game.rows.size).count(row => undoes(game, finish, row))
+}
+
+// Whether this is a finish, and no other undoes fewer right stalls.
+spec fn is_gentlest(game: Game, finish: [Placement]) -> Bool {
+  is_finish(game.market, finish) and every other: List<Placement> {
+    if is_finish(game.market, other) { undone(game, finish) <= undone(game, other) }
+  }
+}
+
+spec fn place(choices: [List<Placement>], finish: List<Placement>) -> Int {
+  choices.find(finish) else choices.size
+}
+
+// Of the gentlest finishes, it's the first that keeps the hinted stall's word, or else the first.
+spec fn is_best(
+  game: Game,
+  hinted: Int,
+  choices: [List<Placement>],
+  finish: List<Placement>,
+) -> Bool {
+  is_gentlest(game, finish) and every other: List<Placement> {
+    if is_gentlest(game, other) {
+      if keeps_word(game, hinted, other) == keeps_word(game, hinted, finish) {
+        place(choices, finish) <= place(choices, other)
+      } else {
+        keeps_word(game, hinted, finish)
+      }
+    }
+  }
+}
+
 // Laying a word changes no stall but the one that it goes to and the one that it leaves.
 spec fn disturbs(game: Game, hint: Hint, row: Int) -> Bool {
   takings.trades_all_day(game, row)
@@ -28,6 +65,17 @@ spec fn disturbs(game: Game, hint: Hint, row: Int) -> Bool {
 spec fn leads_to(hint: Hint, finish: [Placement]) -> Bool {
   hint.placement.word == finish[hint.row].word
     and (hint.help != :slide or hint.placement == finish[hint.row])
+}
+
+// A hint slides the finish's word to its fold if the stall has that word, and otherwise lays it. It
+// never makes a stall right in some other way.
+spec fn is_step_toward(game: Game, hint: Hint, finish: [Placement]) -> Bool {
+  stall = game.market.stalls[hint.row]
+  leads_to(hint, finish)
+    and stall.holds(hint.placement)
+    and (hint.help == :slide) == keeps_word(game, hint.row, finish)
+    and (hint.placement == finish[hint.row]
+      or not stall.survives_all(hint.placement, game.market.trains))
 }
 
 pub fn next(game: Game) -> Hint? {
@@ -67,11 +115,26 @@ pub fn next(game: Game) -> Hint? {
     }
   }
 
+  // Even if there's none, it leads toward a finish that undoes the fewest right stalls.
+  claim if result is some(hint) {
+    is_gentlest(game, best_finish(game, hint.row))
+      and is_step_toward(game, hint, best_finish(game, hint.row))
+  }
+
   for row in 0..game.rows.size {
     if not takings.trades_all_day(game, row) { return for_row(game, row) }
   }
 
   none
+}
+
+pub fn follow(edit game: Game, hint: Hint) {
+  require game.market.cart.has(hint.placement.word)
+  require game.market.stalls.get(hint.row) is some(stall) and stall.holds(hint.placement)
+  claim game.has_laid(old game, hint.placement.word, hint.row, hint.placement.start)
+  claim game.rows[hint.row] == hint.placement
+
+  _ = game.lay(hint.placement.word, hint.row, hint.placement.start)
 }
 
 fn for_row(game: Game, row: Int) -> Hint {
@@ -93,31 +156,36 @@ fn for_row(game: Game, row: Int) -> Hint {
 // the best until the stall is right, which is why no stall needs more than two hints.
 fn best_finish(game: Game, hinted: Int) -> List<Placement> {
   require 0 <= hinted < game.rows.size
-  claim is_finish(game.market, result)
+  claim is_gentlest(game, result)
   claim every finish: List<Placement> {
     if is_finish_around(game, finish) { is_finish_around(game, result) }
   }
 
   claim every finish: List<Placement> {
-    if is_finish_around(game, finish) and game.rows[hinted]?.word == finish[hinted].word {
-      result[hinted].word == finish[hinted].word
+    if is_finish_around(game, finish) and keeps_word(game, hinted, finish) {
+      keeps_word(game, hinted, result)
     }
   }
 
-  choices = finishes.all(game.market)
-  best: read List<Placement>? = choices.min_by(finish => {
-    replaces_word = game.rows[hinted]?.word != finish[hinted].word
-    rare = rare_readings(game.market, finish)
+  claim is_best(game, hinted, plainest_first(game.market), result)
 
-    // These are in order of importance. The last puts off a rare word that can't be avoided.
-    (stalls_undone(game, finish), replaces_word, rare.sum(), finish != game.market.answers, rare)
+  choices = plainest_first(game.market)
+  best: read List<Placement>? = choices.min_by(finish => {
+    (stalls_undone(game, finish), not keeps_word(game, hinted, finish))
   })
 
   best else panic("a market's answers are a finish")
 }
 
+fn keeps_word(game: Game, row: Int, finish: [Placement]) -> Bool {
+  require 0 <= row < game.rows.size and finish.size == game.rows.size
+
+  game.rows[row]?.word == finish[row].word
+}
+
 fn stalls_undone(game: Game, finish: [Placement]) -> Size {
   require finish.size == game.rows.size
+  claim result == undone(game, finish)
   claim if is_finish(game.market, finish) { (result == 0) == is_finish_around(game, finish) }
 
   var count: Size = 0
@@ -126,6 +194,21 @@ fn stalls_undone(game: Game, finish: [Placement]) -> Size {
   }
 
   count
+}
+
+// All of a market's finishes, in the order that hints prefer when the stalls leave them a choice.
+fn plainest_first(market: Market) -> List<List<Placement>> {
+  claim every laid: List<Placement> { result.has(laid) == is_finish(market, laid) }
+
+  var ranked = finishes.all(market).map(finish => {
+    rare = rare_readings(market, finish)
+
+    // These are in order of importance. The last puts off a rare word that can't be avoided.
+    ((rare.sum(), finish != market.answers, rare), finish)
+  })
+
+  ranked.sort_with((one, other) => one.0 < other.0)
+  ranked.map(it => it.1)
 }
 
 // How many of each stall's folds spell a rare word.

@@ -3,10 +3,6 @@ import ./outings { Outing }
 
 fn game_of_day(index: Int) -> Game { Game.new(days[index].market() else panic("no market")) }
 
-fn follow(edit game: Game, hint: Hint) {
-  if not game.lay(hint.placement.word, hint.row, hint.placement.start) { panic("it doesn't fit") }
-}
-
 test "the first hint gives the word without its fold, and the second gives the fold" {
   var game = game_of_day(2)
   first = next(game) else panic("no first hint")

@@ -66,10 +66,7 @@ pub fn give_hint() {
     return
   }
 
-  change(it => {
-    _ = it.lay(hint.placement.word, hint.row, hint.placement.start)
-  })
-
+  change(it => hints.follow(edit it, hint))
   name = hint.placement.word.upper_ascii()
   @hint_text = match hint.help {
     :word => "{name} suits stall {hint.row + 1}. See if you can find its fold."
