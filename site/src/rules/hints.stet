@@ -7,6 +7,8 @@ import ./market { Market }
 import ./takings
 import ./words
 
+part proofs/hints
+
 // A `move` lays a word as `word` does, but takes it from a stall that was right.
 pub type Help = word | move(from: Int) | slide
 
@@ -38,7 +40,20 @@ spec fn place(choices: [List<Placement>], finish: List<Placement>) -> Int {
   choices.find(finish) else choices.size
 }
 
-// Of the gentlest finishes, it's the first that keeps the hinted stall's word, or else the first.
+// A tie in rarity goes to the finish that's listed first, so no two are as plain as each other.
+spec fn is_as_plain(
+  market: Market,
+  choices: [List<Placement>],
+  one: List<Placement>,
+  other: List<Placement>,
+) -> Bool {
+  rarity(market, one) < rarity(market, other)
+    or (not rarity(market, other) < rarity(market, one)
+      and place(choices, one) <= place(choices, other))
+}
+
+// Of the gentlest finishes, it's the plainest that keeps the hinted stall's word, or else the
+// plainest.
 spec fn is_best(
   game: Game,
   hinted: Int,
@@ -48,7 +63,7 @@ spec fn is_best(
   is_gentlest(game, finish) and every other: List<Placement> {
     if is_gentlest(game, other) {
       if keeps_word(game, hinted, other) == keeps_word(game, hinted, finish) {
-        place(choices, finish) <= place(choices, other)
+        is_as_plain(game.market, choices, finish, other)
       } else {
         keeps_word(game, hinted, finish)
       }
@@ -79,6 +94,7 @@ spec fn is_step_toward(game: Game, hint: Hint, finish: [Placement]) -> Bool {
 }
 
 pub fn next(game: Game) -> Hint? {
+  claim never panics
   claim (result is none) == (every row in 0..game.rows.size { takings.trades_all_day(game, row) })
 
   // A hint is for the topmost stall that isn't right.
@@ -137,6 +153,32 @@ pub fn follow(edit game: Game, hint: Hint) {
   _ = game.lay(hint.placement.word, hint.row, hint.placement.start)
 }
 
+// Follows the hints from any arrangement, and returns whether they win with at most two for each
+// stall. The page never calls this, which is here for its claim.
+pub fn two_a_stall_win(take game: Game) -> Bool {
+  claim result
+  claim terminates
+
+  choices = finishes.all(game.market)
+  var given = List.filled(game.rows.size, 0)
+  var goal = copy game.market.answers
+  spec market = game.market
+  while next(game) is some(hint) {
+    invariant identical(game.market, market) and is_on_course(game, choices, goal, given)
+    decreases 2 * given.size - given.sum()
+
+    if given[hint.row] == 2 { return false }
+    spec before = game
+    next_goal = best_finish(game, hint.row)
+    follow(edit game, hint)
+    proof stays_on_course(before, game, choices, hint, goal, next_goal, given)
+    given[hint.row] += 1
+    goal = next_goal
+  }
+
+  takings.stars(game) == 3
+}
+
 fn for_row(game: Game, row: Int) -> Hint {
   answer = best_finish(game, row)[row]
   if game.rows[row]?.word == answer.word { return Hint { help: :slide, row, placement: answer } }
@@ -167,11 +209,13 @@ fn best_finish(game: Game, hinted: Int) -> List<Placement> {
     }
   }
 
-  claim is_best(game, hinted, plainest_first(game.market), result)
+  claim is_best(game, hinted, finishes.all(game.market), result)
 
-  choices = plainest_first(game.market)
+  choices = finishes.all(game.market)
+  prove every finish in choices { is_finish(game.market, finish) }
+  prove choices.has(game.market.answers)
   best: read List<Placement>? = choices.min_by(finish => {
-    (stalls_undone(game, finish), not keeps_word(game, hinted, finish))
+    (stalls_undone(game, finish), not keeps_word(game, hinted, finish), rarity(game.market, finish))
   })
 
   best else panic("a market's answers are a finish")
@@ -196,25 +240,23 @@ fn stalls_undone(game: Game, finish: [Placement]) -> Size {
   count
 }
 
-// All of a market's finishes, in the order that hints prefer when the stalls leave them a choice.
-fn plainest_first(market: Market) -> List<List<Placement>> {
-  claim every laid: List<Placement> { result.has(laid) == is_finish(market, laid) }
+// These are in order of importance. The last puts off a rare word that can't be avoided.
+fn rarity(market: Market, finish: List<Placement>) -> (Int, Bool, List<u8>) {
+  require finish.size == market.stalls.size
+  claim never panics
 
-  var ranked = finishes.all(market).map(finish => {
-    rare = rare_readings(market, finish)
-
-    // These are in order of importance. The last puts off a rare word that can't be avoided.
-    ((rare.sum(), finish != market.answers, rare), finish)
-  })
-
-  ranked.sort_with((one, other) => one.0 < other.0)
-  ranked.map(it => it.1)
+  rare = rare_readings(market, finish)
+  (rare.sum(count => Int(count)), finish != market.answers, rare)
 }
 
-// How many of each stall's folds spell a rare word.
-fn rare_readings(market: Market, finish: [Placement]) -> List<Int> {
+// How many of each stall's folds spell a rare word. A proof knows how bytes sort, but not Ints.
+fn rare_readings(market: Market, finish: [Placement]) -> List<u8> {
+  require finish.size == market.stalls.size
+  claim never panics
+
+  proof few_trains(market)
   List.filled_by(finish.size, row => {
     stall = market.stalls[row]
-    market.trains.count(train => not words.is_everyday(stall.reading(finish[row], train)))
+    u8(market.trains.count(train => not words.is_everyday(stall.reading(finish[row], train))))
   })
 }

@@ -7,17 +7,17 @@ const stock_text: Str = embed "words/stock.txt"
 const everyday_text: Str = embed "words/everyday.txt"
 const rare_text: Str = embed "words/rare.txt"
 
-fn list_of(text: Str) -> List<Word> {
-  var found = List<Word>()
+fn list_of(text: Str) -> List<Text> {
+  var found = List<Text>()
   for word in text.words() { found.push(word) }
   found
 }
 
 // The words that a market can hand to the player.
-pub const stock: List<Word> = list_of(stock_text)
+pub const stock: List<Word> = list_of(stock_text).map(word => Word(word))
 
-const everyday: Set<Word> = Set.of(stock + list_of(everyday_text))
-const rare: Set<Word> = Set.of(list_of(rare_text))
+const everyday: Set<Text> = Set.of(list_of(stock_text) + list_of(everyday_text))
+const rare: Set<Text> = Set.of(list_of(rare_text))
 
 // A rare word keeps a stall trading like any other, but a generated puzzle never depends on one.
 pub fn is_everyday(text: Str) -> Bool { everyday.has(text) }

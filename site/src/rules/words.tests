@@ -1,9 +1,9 @@
 expect ["planet", "plant", "plat", "pet"].all(word => is_word(word))
-expect not ["", "plaet", "plt", "p"].any(word => is_word(word))
+expect not ["", "plaet", "plt", "p", "plané", "planetplanet"].any(word => is_word(word))
 expect is_everyday("plant") and not is_everyday("plat")
 
 test "every word is in small letters, and in just one list" {
-  listed = stock + list_of(everyday_text) + list_of(rare_text)
+  listed = list_of(stock_text) + list_of(everyday_text) + list_of(rare_text)
   for word in listed { expect word.bytes.all(letter => letter is 'a'..='z') }
   expect Set.of(listed).size == listed.size
 }
