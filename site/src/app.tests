@@ -9,6 +9,7 @@ test "a word is laid across the rails, and slides as far as its stall allows" {
   lay(tab, "SPOON", 2)
   expect hinged(tab, "SPOON") == "OO"
   expect tab.texts(css("#laid-spoon .train-milk")) == ["O"]
+  expect tab.attribute(css("#laid-spoon .train-local"), "data-width") == "2"
   expect tab.is_visible("Slide SPOON right")
   tab.click("Slide SPOON right")
   expect hinged(tab, "SPOON") == "PO"

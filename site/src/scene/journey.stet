@@ -1,6 +1,7 @@
 // One train's trip down the picture.
 import ../rules/folding { Train }
-import ./geometry { cell, row_middle, row_top }
+import ../rules/market { Market }
+import ./geometry { cell, height, row_middle, row_top }
 
 pub const car_pitch = 98
 pub const wagon_count = 3
@@ -26,3 +27,10 @@ pub fn Journey.is_folding(self, row: Int) -> Bool {
 pub fn Journey.has_reached(self, row: Int) -> Bool { @nose >= row_middle(row) }
 
 pub fn Journey.has_left(self, picture_height: Int) -> Bool { @nose - train_length > picture_height }
+
+// A train finds every stall unjudged and unfolded, and leaves it judged and unfolded again.
+pub proof fn passes_every_stall(market: Market, trip: Journey, row: Int) {
+  require 0 <= row < market.stalls.size
+  claim if trip.nose == start { not trip.has_reached(row) and not trip.is_folding(row) }
+  claim if trip.has_left(height(market)) { trip.has_reached(row) and not trip.is_folding(row) }
+}

@@ -8,6 +8,7 @@ test "the timetable is shown before any train has run" {
   tab = open_tab("/")
   expect tab.texts(css("thead time")) == ["07:15", "10:40"]
   expect tab.texts(css("thead .gauge")) == ["1 wide", "2 wide"]
+  expect tab.count(css("thead .train-milk i")) == 1 and tab.count(css("thead .train-local i")) == 2
 }
 
 test "readings follow a word as it slides, but verdicts wait for the trains" {

@@ -1,4 +1,4 @@
-import test_tabs { BrowserTab, css, open_blank_tab, open_tab, wait }
+import test_tabs { BrowserTab, becomes_true, css, open_blank_tab, open_tab, wait }
 import ../helpers { Silence, hinged, lay, readings }
 import ./speaker { Speaker }
 
@@ -123,5 +123,46 @@ test "on a phone, a word that's dropped on the cart doesn't land on the stall be
   expect tab.bounding_box(css("#board")).y + awning_at(tab, 5, 5).1
     > tab.bounding_box(css("#dock")).y
   tab.pointer_up()
+  expect tab.count(css(".word")) == 0
+}
+
+test "a word can't be taken hold of under a train, even to be moved once it's gone" {
+  tab = holding_beard()
+  tab.pointer_up()
+  tab.click("Run the trains")
+  point_at_awning(tab, 3, 6)
+  tab.pointer_down()
+  tab.point_at(css("h1"), 5.0, 5.0)
+  expect tab.count(css(".loose")) == 0
+  tab.set_frame_rate(10)
+  expect becomes_true(20s, () => tab.is_visible("Run the trains"))
+  point_at_awning(tab, 2, 5)
+  tab.pointer_up()
+  expect tab.is_visible("SPOON on stall 2") and hinged(tab, "BEARD") == "EA"
+}
+
+test "starting the trains calls a drag off" {
+  tab = holding_beard()
+  point_at_awning(tab, 2, 5)
+  tab.focus("Run the trains")
+  tab.press("enter")
+  expect tab.is_visible("Skip to the end")
+  expect tab.is_visible("SPOON on stall 2") and tab.is_visible("BEARD on stall 3")
+}
+
+test "going Back in the middle of a drag carries nothing into the other market" {
+  tab = open_tab("/?day=2")
+  tab.resize(1280, 800)
+  tab.click("Markets")
+  tab.click("Day 1: Opening day, 0 of 3 stars")
+  tab.hover("SPOON")
+  tab.pointer_down()
+  tab.point_at(css("h1"), 5.0, 5.0)
+  expect tab.texts(css(".loose")) == ["SPOON"]
+  tab.back()
+  expect tab.count(css(".loose")) == 0
+  point_at_awning(tab, 2, 5)
+  tab.pointer_up()
+  expect tab.texts(css(".tag")) == ["CASTLE", "FLOUR", "GAMBLE", "PETAL"]
   expect tab.count(css(".word")) == 0
 }

@@ -68,6 +68,17 @@ test "nothing can be moved while a train is running" {
   expect tab.is_visible("PLANET on stall 1") and hinged(tab, "PLANET") == "NE"
 }
 
+test "starting the trains puts away a word in the hand, and no hint comes until they've gone" {
+  tab = open_market()
+  tab.click("Hint")
+  tab.click("BEARD on stall 3")
+  expect tab.count(css(".landing")) == 3 and tab.count(css(".hint")) == 1
+  tab.press("r")
+  expect tab.count(css(".landing, .hint")) == 0
+  tab.press("h")
+  expect tab.count(css(".hint")) == 0 and tab.is_visible("Skip to the end")
+}
+
 test "skipping ends the day at once, and no train turns up afterward" {
   tab = open_market()
   tab.click("Run the trains")

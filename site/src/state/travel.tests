@@ -1,7 +1,7 @@
-import test_tabs { BrowserTab, css, open_tab, wait }
+import test_tabs { BrowserTab, css, open_blank_tab, open_tab, wait }
 import time
 import ../helpers { Silence, hinged, lay, readings, run_trains, verdicts }
-import ../rules/outings { Outing }
+import ../rules/fairs
 import ./speaker { Speaker }
 
 with test_tabs, Speaker = Silence {}
@@ -54,6 +54,30 @@ test "the list of markets shows the best stars, and not the latest" {
   expect tab.texts(css("thead time")) == ["07:15", "10:40", "14:20", "18:05"]
 }
 
+test "two stars are kept and lit, but don't finish a day" {
+  tab = open_tab("/")
+  lay(tab, "SPOON", 2)
+  tab.click("Slide SPOON right")
+  lay(tab, "BEARD", 3)
+  tab.click("Slide BEARD right")
+  run_trains(tab)
+  expect tab.is_visible("7 of 9 coins") and tab.is_visible("2 of 3 stalls traded all day.")
+  expect tab.count(css(".result .stars .won")) == 2
+  expect tab.count(css(".confetti")) == 0 and not tab.is_visible("Next day")
+  tab.visit("/")
+  expect title(tab) == "Opening day" and tab.count(css(".notice .stars .won")) == 2
+}
+
+test "a market's verdicts are left behind with it" {
+  tab = open_tab("/?day=1")
+  run_trains(tab)
+  expect verdicts(tab) == ["1 coin", "2 coins"]
+  tab.click("Markets")
+  tab.click("Day 2: Round the bend, 0 of 3 stars")
+  tab.back()
+  expect verdicts(tab) == ["a word?", "a word?"] and tab.count(css(".result")) == 0
+}
+
 test "leaving a market while a train is in it calls the train off" {
   tab = open_tab("/?day=1")
   tab.click("Run the trains")
@@ -80,7 +104,7 @@ test "a fair is the same in the browser, even with the largest number" {
   tab = open_tab("/?fair=20270109")
   expect tab.texts(css(".tag")).join(" ") == "BROWSERS BURST GARBLE MOPEDS PASTELS RETREAD SPLAT"
   tab.visit("/?fair={Int.max_value()}")
-  largest = Outing.fair(Int.max_value()).new_game().market
+  largest = fairs.market(Int.max_value()) else panic("the largest number has no fair")
   expect tab.texts(css(".tag")) == largest.cart.map(word => word.upper_ascii())
 }
 
@@ -108,7 +132,7 @@ test "two tabs keep each other's progress" {
 
 test "saved words that break the rules are left on the cart" {
   tab = open_tab("/?day=2")
-  words = `{"word":"planet","row":0,"start":1},{"word":"flour","row":9,"start":1}`
+  words = `{"word":"plané","row":2,"start":1},{"word":"planet","row":0,"start":1},{"word":"flour","row":9,"start":1}`
   off_the_rails = `{"word":"petal","row":1,"start":-99}`
   tab.store(
     :local,
@@ -119,12 +143,32 @@ test "saved words that break the rules are left on the cart" {
   expect tab.count(css(".word")) == 1 and hinged(tab, "PETAL") == "TA"
 }
 
-test "once every day is won, the page opens at today's fair, and its address says so" {
+fn open_after_winning(day_count: Int) -> BrowserTab {
   tab = open_tab("/?day=1")
   var won = List<Text>()
-  for day in 1..=12 { won.push("\"day {day}\":\{\"best\":3}") }
+  for day in 1..=day_count { won.push("\"day {day}\":\{\"best\":3}") }
   tab.store(:local, "railway-market", "\{\"markets\":\{{won.join(",")}}}")
   tab.visit("/")
+  tab
+}
+
+test "the last day comes before the fairs" {
+  expect title(open_after_winning(11)) == "The grand market"
+}
+
+test "today's fair is that of the player's own date" {
+  // A test starts at 09:00 UTC on 1 March 2027.
+  (zone, date) = each(("Pacific/Honolulu", "28 February 2027"), ("Asia/Tokyo", "1 March 2027"))
+  tab = open_blank_tab()
+  tab.set_time_zone(zone)
+  tab.visit("/")
+  tab.click("Markets")
+  tab.click("Today's fair: {date}, 0 of 3 stars")
+  expect title(tab) == date
+}
+
+test "once every day is won, the page opens at today's fair, and its address says so" {
+  tab = open_after_winning(12)
   today = time.date(Clock.now())
   expect tab.address() == "/?fair={today.year}{today.month.zero_pad(2)}{today.day.zero_pad(2)}"
   expect tab.is_visible("Daily fair")
