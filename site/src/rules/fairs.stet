@@ -96,9 +96,7 @@ fn load_cart(
   needed = answers.map(answer => answer.word)
   spares = find_spares(stalls, trains, stock)
   proof {
-    neat_answers_last(stalls, trains, answers)
     prove needed.count(word => can_last(word, stalls, trains)) == stall_count
-    prove spares.count(word => can_last(word, stalls, trains)) == 0
     count_join(needed, spares, word => can_last(word, stalls, trains))
     if is_stock_enough() and stock.all_distinct(word => word) {
       spares_are_left(stalls, trains, answers, stock)

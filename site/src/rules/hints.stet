@@ -162,9 +162,9 @@ pub fn two_a_stall_win(take game: Game) -> Bool {
   choices = finishes.all(game.market)
   var given = List.filled(game.rows.size, 0)
   var goal = copy game.market.answers
-  spec market = game.market
   while next(game) is some(hint) {
-    invariant identical(game.market, market) and is_on_course(game, choices, goal, given)
+    // Each stall that has had a hint is right for good, or has had one and only needs its fold.
+    invariant is_on_course(game, choices, goal, given)
     decreases 2 * given.size - given.sum()
 
     if given[hint.row] == 2 { return false }

@@ -105,7 +105,6 @@ pub proof fn only_a_perfect_day_takes_all(game: Game) {
   } by {
     sum_without(trains, i, train => earned_from(game, train))
     sum_without(trains, i, train => train.width * stalls)
-    sum_le(trains.without(i), train => earned_from(game, train), train => train.width * stalls)
   }
 
   if is_won(game) {

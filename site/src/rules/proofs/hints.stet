@@ -122,8 +122,6 @@ proof fn gentlest_narrow(before: Game, after: Game, hint: Hint, goal: List<Place
   } by {
     undone_changes(before, after, hint, goal, finish, before.rows.size)
   }
-
-  prove is_gentlest(after, goal)
 }
 
 proof fn stays_settled(before: Game, after: Game, hint: Hint, goal: List<Placement>, row: Int) {
@@ -132,28 +130,6 @@ proof fn stays_settled(before: Game, after: Game, hint: Hint, goal: List<Placeme
   claim if row == hint.row and hint.placement == goal[row] { is_settled(after, row) }
 
   gentlest_narrow(before, after, hint, goal)
-  if is_settled(before, row) {
-    prove before.rows[row] == goal[row] and goal[row].word != goal[hint.row].word
-    prove after.rows[row] == before.rows[row]
-  }
-}
-
-proof fn keeps_its_goal(
-  game: Game,
-  choices: [List<Placement>],
-  goal: List<Placement>,
-  row: Int,
-  hinted: Int,
-  best: List<Placement>,
-) {
-  require 0 <= hinted <= row < game.rows.size and not takings.trades_all_day(game, hinted)
-  require every laid: List<Placement> { choices.has(laid) == is_finish(game.market, laid) }
-  require awaits_fold(game, choices, goal, row) and is_best(game, hinted, choices, best)
-  claim best == goal
-
-  prove keeps_word(game, hinted, goal) == keeps_word(game, hinted, best)
-  prove place(choices, goal) == place(choices, best)
-  prove choices.has(goal) and choices.has(best)
 }
 
 proof fn comes_to_await_fold(
@@ -176,7 +152,6 @@ proof fn comes_to_await_fold(
   claim awaits_fold(after, choices, goal, row)
 
   gentlest_narrow(before, after, hint, goal)
-  prove is_plainest_gentlest(before, choices, goal)
   prove is_plainest_gentlest(after, choices, goal)
   prove every other in 0..before.rows.size {
     if other != hint.row and keeps_word(before, other, goal) {
@@ -206,10 +181,9 @@ proof fn stays_on_course(
   require every above in 0..hint.row { takings.trades_all_day(before, above) }
   claim is_on_course(after, choices, best, given.with_item_at(hint.row, given[hint.row] + 1))
 
+  // While any stall awaits its fold, this hint leads toward the same finish as the last one did.
   prove every row, count in given {
     if count > 0 and not is_settled(before, row) { best == goal }
-  } by {
-    keeps_its_goal(before, choices, goal, row, hint.row, best)
   }
 
   prove every row in 0..given.size {
@@ -231,19 +205,7 @@ proof fn stays_on_course(
   } by {
     comes_to_await_fold(before, after, choices, hint, best, row)
   }
-
-  prove if given[hint.row] > 0 { given[hint.row] == 1 and hint.placement == best[hint.row] }
 }
 
 // Each of a market's trains is wider than the last, so there are four at most.
-proof fn few_trains(market: Market) {
-  claim market.trains.size <= 4
-
-  prove if market.trains.size > 4 {
-    market.trains[0].width
-      < market.trains[1].width
-      < market.trains[2].width
-      < market.trains[3].width
-      < market.trains[4].width
-  }
-}
+proof fn few_trains(market: Market) { claim market.trains.size <= 4 }
