@@ -16,7 +16,7 @@ It's written in Stet, whose pages are experimental. It has only been tried in Ch
 - Trains are one to four letters wide, and each one passes every stall. One of even width hangs over the inside of a bend.
 - Each word on the cart can be used once.
 - A stall that's still a word takes a coin for each letter of the train's width. Half of the day's coins earn one star, three quarters earn two, and all of them earn three. Hints and retries are free.
-- The dictionary holds only the 721 words that can be on a cart, and about 1,800 that their folds spell. They were picked by hand, with the help of Vim's English spelling list. It takes many rare words, and no abbreviations on purpose, but it may lack one that you know. Changing a word list changes the fairs.
+- The dictionary holds only the 721 words that can be on a cart, and about 1,800 that their folds spell. They were picked by hand, with the help of Vim's English spelling list. It takes many rare words, and no abbreviations on purpose, but it may lack one that you know. Changing a word list changes the fairs that people have shared and won, so a test fails if one does change.
 
 ## Hints
 A stall is *right* when it would trade all day, whether or not the trains have run. A *finish* makes every stall right, and most markets have several.
@@ -31,25 +31,43 @@ A hint is for the topmost stall that isn't right, and leads toward one finish. I
 When no finish keeps every right stall, a hint may take a word from one. It names the word and both stalls, and says that the market can't be finished with the word where it was. That means with the other right stalls as they are, since sometimes either of two could stay, but not both. If the stall that lost its word is now the topmost that isn't right, the next hint is for that one.
 
 ## The rules, and how they're kept
-These are proved of the code in site/src/rules, for every call that returns:
-- A train hides exactly the letters within its width. The stall reads as the letters to its left and then those to its right, and putting the hidden ones back gives the same word.
+These are proved of the code in site/src/rules, for every call that returns.
+
+**Trains and markets**
+- A train hides exactly the letters within its width, which is centered on the rails, apart from an even train's odd letter on the inside of the bend. The stall reads as the letters to its left and then those to its right, and putting the hidden ones back gives the same word.
 - Each of a market's trains is wider and later than the one before, and covers all the columns that the earlier ones did.
-- Every row has a word on the cart that fits it and survives all of its trains, and no two rows need the same one. This is checked whenever a market is made, and the proof is that no market gets past that check otherwise. That the twelve days and the fairs do pass it is only tested.
-- A laid word came from the cart, is on just one stall, stays on its awnings, and loses a letter to every train. Laying one moves no other, apart from the one that it replaces.
-- A stall takes coins from a train exactly when that train leaves it a word in the dictionary, whatever the other trains and stalls do.
-- Three stars are given exactly when every stall trades all day, and until then there's always a hint.
-- A hint is for the topmost stall that isn't right. While the market can be finished around all the right stalls, it disturbs none of them, and its word, or the fold that it slides to, is part of such a finish. It slides the stall's own word whenever that word can be.
-- A hint is marked as taking a right stall's word exactly when it does, and with that stall. That the page then lays the word and explains it is only tested.
+- Every row has a word on the cart that fits it and survives all of its trains, and no two rows need the same one. This is checked whenever a market is made, and the proof is that a market gets past that check exactly when it's so.
+- All twelve days get past it, which the build works out by making them.
+- Every number makes a fair, with five stalls and seven different words. This rests on one fact about the word lists: for each timetable and each stall that a fair can have, there are enough answers and spares to fall back on. A test tries every case of that, by a survey that's proved to pass only if it's so. Making a fair never panics, but it isn't proved to end.
+- Exactly five of a fair's words can last the day, and its answers fold to everyday words.
 
-It's also proved, in site/src/scene/journey.stet, that a row counts as folded whenever any of a train's length is level with it.
+**Moves**
+- A laid word came from the cart, is on just one stall, stays on its awnings, and loses a letter to every train.
+- A word from the cart is laid whenever the stall has room for it, as near as it can be to where it's wanted. For a click, that's with its middle over the rails. It leaves its old stall bare, and moves no other word but the one that it replaces.
+- A slide moves a word by one column if its stall holds it there, and nothing else moves.
+- A move up or down takes a word to the nearest bare stall in that direction that has room for it, or else changes nothing. It never knocks a word off the market.
 
-These are only tested:
-- All that the page draws, including the timetable that's shown in advance, and the awnings folding and coming back in order.
-- Dragging, the keys, Undo, saving, and that nothing can be moved while a train is running.
-- The totals of coins, and the first two stars.
-- That two hints a stall win three stars from any arrangement of a day or a fair.
-- That hints undo no more right stalls than they must when some have to go, prefer everyday words, and lead a freshly opened market to its own answers.
-- That a fair can be solved with everyday words, and that a day's spare words are no use.
+**Coins and stars**
+- A stall takes a coin for each letter of a train's width exactly when that train leaves it a word in the dictionary, whatever the other trains and stalls do.
+- The day's takings are the sum of those coins, and never more than the most that's shown. The stalls that traded all day are counted rightly.
+- There's at least one star exactly when half of the coins are taken, and at least two when three quarters are. Three are given exactly when all of them are, which is when every stall trades all day.
+
+**Hints**
+- Until every stall is right there's always a hint, and it's for the topmost stall that isn't.
+- Following the hints wins three stars from any arrangement of any market, with at most two hints for each stall.
+- While the market can be finished around all the right stalls, a hint disturbs none of them, and its word, or the fold that it slides to, is part of such a finish. It slides the stall's own word whenever that word can be.
+- Otherwise it leads toward a finish that undoes the fewest right stalls.
+- A hint is marked as taking a right stall's word exactly when it does, and with that stall.
+
+It's also proved, in site/src/scene/journey.stet, that a row counts as folded whenever any of a train's length is level with it. A train starts before it has folded or reached any stall, and doesn't count as gone until it has reached them all and they're open again.
+
+The proofs stop at those functions, and take the dictionary as it's given. These are only tested:
+- That a number goes on giving the same fair. The tests hold fingerprints of 334 fairs and of the word lists, and see that the browser makes the same fairs as the rules' own tests.
+- That the dictionary is read from the word lists, and a day's stalls from its map.
+- All that the page draws, including the timetable that's shown in advance, the awnings folding and coming back in order, the coins that are counted while a train runs, and what a hint says.
+- That each click, key and drag makes the right move. So are Undo, saving, which market opens, and that nothing can be moved while a train is running.
+- That a whole run of hints undoes no more right stalls than it must, prefers everyday words, and leads a freshly opened market to its own answers.
+- That a day's spare words are no use, and that each of a fair's words fits on every stall.
 
 Nothing checks that the word lists are good English.
 
@@ -57,6 +75,7 @@ Nothing checks that the word lists are good English.
 | In site/src | What it has |
 |-|-|
 | rules/ | Folding, markets, moves, takings, finishes, hints, the days, the fairs and the word lists. It has no vars or views |
+| rules/proofs/ | Why every number makes a fair, and why two hints a stall are enough. The page runs none of it |
 | state/ | The open market, dragging, the running trains, the address, saving and sound |
 | scene/ | The picture of the market, and the timetable beside it |
 | panel/ | The cart, the buttons, the result and the dialogs |

@@ -1,6 +1,6 @@
 // The built-in words. A train can only meet a word from the stock, so the dictionary holds just
 // those and the English words that a train can leave of them. Whoever adds to the stock has to add
-// what its folds spell to one of the other two lists.
+// what its folds spell to one of the other two lists. Any change to them changes the fairs.
 import ./folding { Word }
 
 const stock_text: Str = embed "words/stock.txt"
