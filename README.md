@@ -38,7 +38,7 @@ These are proved of the code in site/src/rules, for every call that returns.
 - Each of a market's trains is wider and later than the one before, and covers all the columns that the earlier ones did.
 - Every row has a word on the cart that fits it and survives all of its trains, and no two rows need the same one. This is checked whenever a market is made, and the proof is that a market gets past that check exactly when it's so.
 - All twelve days get past it, which the build works out by making them.
-- Every number makes a fair, with five stalls and seven different words. This rests on one fact about the word lists: for each timetable and each stall that a fair can have, there are enough answers and spares to fall back on. A test tries every case of that, by a survey that's proved to pass only if it's so. Making a fair never panics, but it isn't proved to end.
+- Every number makes a fair, with five stalls and seven different words. This rests on one fact about the word lists: for each timetable and each stall that a fair can have, there are enough answers and spares to fall back on. A test tries every case of that, by a survey that's proved to pass only if it's so. Making a fair always ends, and never panics.
 - Exactly five of a fair's words can last the day, and its answers fold to everyday words.
 
 **Moves**

@@ -34,6 +34,7 @@ pub fn market(number: Int) -> Market? {
   }
 
   claim never panics
+  claim terminates
 
   // The page says that five of the cart's words can last the day.
   claim if result is some(fair) {
