@@ -166,3 +166,36 @@ test "going Back in the middle of a drag carries nothing into the other market" 
   expect tab.texts(css(".tag")) == ["CASTLE", "FLOUR", "GAMBLE", "PETAL"]
   expect tab.count(css(".word")) == 0
 }
+
+test "a word that's being passed over is still there after a reload" {
+  tab = holding_beard()
+  point_at_awning(tab, 2, 5)
+  tab.reload()
+  expect tab.is_visible("SPOON on stall 2") and tab.is_visible("BEARD on stall 3")
+}
+
+test "Clear can still be undone after a drag that lays nothing" {
+  tab = open_tab("/")
+  tab.click("Clear")
+  tab.hover("SPOON")
+  tab.pointer_down()
+  tab.point_at(css("h1"), 5.0, 5.0)
+  tab.pointer_up()
+  tab.click("Undo")
+  expect tab.is_visible("PLANET on stall 1")
+}
+
+test "a drag doesn't undo a move that's made while a finger is on the word" {
+  tab = open_blank_tab()
+  tab.add_touch_screen()
+  tab.visit("/")
+  lay(tab, "SPOON", 2)
+  lay(tab, "BEARD", 3)
+  wait(1s)
+  (x, y) = awning_at(tab, 3, 6)
+  tab.finger_down(css("#board"), x, y)
+  tab.click("Slide SPOON right")
+  tab.finger_move(css("#board"), awning_at(tab, 3, 5).0, y)
+  tab.finger_up()
+  expect hinged(tab, "SPOON") == "PO" and hinged(tab, "BEARD") == "AR"
+}
