@@ -39,6 +39,9 @@ pub fn press(word: Str, event: PointerEvent) {
 }
 
 pub fn move(event: PointerEvent) {
+  // Nothing is saved until the word is dropped.
+  claim never uses Storage
+
   held = @grip else return
   if event.id != held.pointer { return }
   if not @has_moved {

@@ -167,6 +167,44 @@ test "going Back in the middle of a drag carries nothing into the other market" 
   expect tab.count(css(".word")) == 0
 }
 
+type Interruption = escape | dialog | trains | reload | back
+
+// A stall of 0 is off the market.
+type Waypoint { stall: Int, column: Int } where 0 <= stall <= 3 and 0 <= column <= 10
+
+test "a drag that's cut short leaves the market as it was, wherever it has been" (
+  first: Waypoint,
+  second: Waypoint,
+  interruption: Interruption,
+) {
+  set_time_limit(120s)
+  tab = open_tab("/?day=2")
+  tab.click("Markets")
+  tab.click("Day 1: Opening day, 0 of 3 stars")
+  lay(tab, "SPOON", 2)
+  lay(tab, "BEARD", 3)
+  wait(1s)
+  before = readings(tab)
+  point_at_awning(tab, 3, 6)
+  tab.pointer_down()
+  for waypoint in [first, second] { point_at_awning(tab, waypoint.stall, waypoint.column) }
+  match interruption {
+    :escape => tab.press("escape")
+    :dialog => tab.press("m")
+    :trains => tab.press("r")
+    :reload => tab.reload()
+    :back => {
+      tab.back()
+      tab.forward()
+    }
+  }
+
+  tab.pointer_up()
+  expect readings(tab) == before
+  tab.reload()
+  expect readings(tab) == before
+}
+
 test "a word that's being passed over is still there after a reload" {
   tab = holding_beard()
   point_at_awning(tab, 2, 5)
