@@ -1,16 +1,13 @@
 // Dragging a word from the cart, along a stall, to another stall, or off the market.
 import page
-import ../rules/game { Game }
 import ../scene/geometry
-import ./play
+import ./play { Preview }
 import ./service
 
 // A press that moves fewer pixels than this is a click.
 const slack = 6.0
 
-// Each move is made afresh from `before`, so a word that's only passed over isn't knocked off its
-// stall.
-data Grip { word: Text, pointer: Int, from_x: F64, from_y: F64, before: Game }
+data Grip { word: Text, pointer: Int, from_x: F64, from_y: F64 }
 
 // A word that's being dragged and isn't over a stall. Its position is in the window's pixels.
 pub data Loose { word: Text, x: F64, y: F64 }
@@ -29,13 +26,7 @@ pub fn is_click(event: PointerEvent) -> Bool { event.click_count == 0 or not @ha
 pub fn press(word: Str, event: PointerEvent) {
   if event.button != 0 or service.is_running or @grip is not none { return }
   @has_moved = false
-  @grip = Grip {
-    word,
-    pointer: event.id,
-    from_x: event.client_x,
-    from_y: event.client_y,
-    before: play.game,
-  }
+  @grip = Grip { word, pointer: event.id, from_x: event.client_x, from_y: event.client_y }
 }
 
 pub fn move(event: PointerEvent) {
@@ -51,31 +42,23 @@ pub fn move(event: PointerEvent) {
     @held_at = (event.x - dx) / max(event.width, 1.0)
   }
 
-  var next = copy held.before
-  is_on_stall = spot_under(event, held) is some((row, start)) and next.lay(held.word, row, start)
+  is_on_stall = play.show_landing(spot_under(event, held))
   @loose = if is_on_stall {
     none
   } else {
     Loose { word: held.word, x: event.client_x, y: event.client_y }
   }
-
-  play.rearrange(next)
 }
 
 pub fn release(event: PointerEvent) {
   if @grip?.pointer != event.id { return }
-  if @loose is some(dropped) { play.take_back(dropped.word) }
-  forget()
+  if @loose is some(dropped) { play.take_back(dropped.word) } else { play.drop() }
+  cancel()
 }
 
-// Puts everything back as it was before the drag.
+// Ends the drag without a move.
 pub fn cancel() {
-  held = @grip else return
-  if @has_moved { play.rearrange(held.before) }
-  forget()
-}
-
-pub fn forget() {
+  if @grip is not none and @has_moved { play.let_go() }
   @grip = none
   @loose = none
 }
@@ -85,12 +68,13 @@ fn is_inside(box: page.Rect, event: PointerEvent) -> Bool {
 }
 
 // Returns the row under the pointer, and the column that the word's first letter is nearest to.
-fn spot_under(event: PointerEvent, held: Grip) -> (Int, Int)? {
+fn spot_under(event: PointerEvent, held: Grip) -> Preview? {
   board = try page.rect("#board")
 
   // On a phone, the cart lies over the bottom of the market.
   if not is_inside(board, event) or is_inside(try page.rect("#dock"), event) { return none }
   scale = F64(geometry.width) / board.width
   word_left = (event.client_x - board.x) * scale - @held_at * F64(held.word.size * geometry.cell)
-  (try geometry.row_near((event.client_y - board.y) * scale), try geometry.column_near(word_left))
+  row = try geometry.row_near((event.client_y - board.y) * scale)
+  Preview { word: held.word, row, start: try geometry.column_near(word_left) }
 }

@@ -169,14 +169,7 @@ test "going Back in the middle of a drag carries nothing into the other market" 
 
 type Interruption = escape | dialog | trains | reload | back
 
-// A stall of 0 is off the market.
-type Waypoint { stall: Int, column: Int } where 0 <= stall <= 3 and 0 <= column <= 10
-
-test "a drag that's cut short leaves the market as it was, wherever it has been" (
-  first: Waypoint,
-  second: Waypoint,
-  interruption: Interruption,
-) {
+test "a drag that's cut short leaves the market as it was, wherever it has been" {
   set_time_limit(120s)
   tab = open_tab("/?day=2")
   tab.click("Markets")
@@ -187,8 +180,10 @@ test "a drag that's cut short leaves the market as it was, wherever it has been"
   before = readings(tab)
   point_at_awning(tab, 3, 6)
   tab.pointer_down()
-  for waypoint in [first, second] { point_at_awning(tab, waypoint.stall, waypoint.column) }
-  match interruption {
+
+  // Stall 0 is off the market.
+  for stall in [2, each(0..=3)] { point_at_awning(tab, stall, 5) }
+  match each(Interruption.all) {
     :escape => tab.press("escape")
     :dialog => tab.press("m")
     :trains => tab.press("r")

@@ -9,7 +9,23 @@ import ./sound
 import ./travel
 
 pub var outing = travel.destination()
-pub var game = progress.resume(@outing)
+
+// The words as the player's last move left them.
+var settled = progress.resume(@outing)
+
+// Where a word that's being dragged would land. It's only shown there, so a word that it passes
+// over isn't knocked off its stall.
+pub data Preview { word: Text, row: Int, start: Int }
+
+var preview: Preview? = none
+
+// The market as it's shown.
+pub live game = with_preview(@settled, @preview)
+
+fn with_preview(take shown: Game, landing: Preview?) -> Game {
+  if landing is some(it) { _ = shown.lay(it.word, it.row, it.start) }
+  shown
+}
 
 // A word that's been chosen, and is waiting for a stall to be chosen too.
 pub var in_hand: Text? = none
@@ -19,12 +35,12 @@ pub var hint_text: Text? = none
 
 pub fn open(wanted: Outing) {
   @outing = wanted
-  @game = progress.resume(wanted)
+  @settled = progress.resume(wanted)
   tidy_up()
 }
 
 pub fn tidy_up() {
-  @in_hand = none
+  let_go()
   @hint_text = none
   offer_undo.stop()
 }
@@ -32,19 +48,38 @@ pub fn tidy_up() {
 // Every move comes through here, so none can be made under a moving train.
 fn change(make_move: fn(edit Game)) {
   if service.is_running { return }
+  before = copy @settled.rows
+  shown = copy @game.rows
+  make_move(edit @settled)
+  let_go()
+  if @game.rows != shown { sound.clack() }
+  if @settled.rows == before { return }
   tidy_up()
-  before = copy @game.rows
-  make_move(edit @game)
-  if @game.rows == before { return }
-  progress.save(@outing, @game)
-  sound.clack()
+  progress.save(@outing, @settled)
+}
+
+// Shows where a dragged word would land, and returns whether there's such a place.
+pub fn show_landing(landing: Preview?) -> Bool {
+  shown = copy @game.rows
+  @in_hand = none
+  @preview = landing
+  if @game.rows != shown { sound.clack() }
+  landing is some(it) and @game.row_of(it.word) == it.row
+}
+
+pub fn drop() {
+  landing = copy @preview else return
+  change(it => { _ = it.lay(landing.word, landing.row, landing.start) })
 }
 
 pub fn pick_up(word: Str) {
   @in_hand = if service.is_running or @in_hand == word { none } else { word }
 }
 
-pub fn let_go() { @in_hand = none }
+pub fn let_go() {
+  @in_hand = none
+  @preview = none
+}
 
 pub fn put_down(row: Int) {
   word = copy @in_hand else return
@@ -57,11 +92,9 @@ pub fn slide(word: Str, step: Step) { change(it => it.slide(word, step)) }
 
 pub fn move_to_bare_stall(word: Str, step: Step) { change(it => it.move_to_bare_stall(word, step)) }
 
-pub fn rearrange(next: Game) { change(it => it = next) }
-
 pub fn give_hint() {
   if service.is_running { return }
-  hint = hints.next(@game) else {
+  hint = hints.next(@settled) else {
     @hint_text = "Every stall is ready for the trains."
     return
   }
@@ -76,9 +109,9 @@ pub fn give_hint() {
 }
 
 pub fn clear() {
-  if service.is_running or @game.is_empty() { return }
-  before = copy @game
-  rearrange(Game.new(@game.market))
+  if service.is_running or @settled.is_empty() { return }
+  before = copy @settled
+  change(it => it = Game.new(before.market))
   offer_undo(before)
 }
 
@@ -86,5 +119,7 @@ pub fn clear() {
 action offer_undo(before: Game) {
   restart if running
 
-  if await toasts.show_with_button("The words are back on the cart.", "Undo") { rearrange(before) }
+  if await toasts.show_with_button("The words are back on the cart.", "Undo") {
+    change(it => it = before)
+  }
 }

@@ -28,7 +28,7 @@ task follow_address {
   // A fair says that its address can be sent to a friend, so the address has to name it.
   if wanted is :fair(_) and router.query("fair") is none { router.replace(wanted.href()) }
   if wanted == play.outing { return }
-  dragging.forget()
+  dragging.cancel()
   service.forget()
   play.open(wanted)
 }
