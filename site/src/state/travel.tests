@@ -130,6 +130,31 @@ test "two tabs keep each other's progress" {
   expect title(first) == "Round the bend" and first.is_visible("FLOUR on stall 1")
 }
 
+test "a tab that was left open doesn't wipe out the words that another has laid" {
+  first = open_tab("/?day=2")
+  second = open_tab("/?day=2")
+  lay(first, "FLOUR", 1)
+  lay(second, "PETAL", 2)
+  first.reload()
+  expect first.is_visible("FLOUR on stall 1") and first.is_visible("PETAL on stall 2")
+}
+
+test "a day that ends in one tab keeps its stars, and the words that another has since laid" {
+  first = open_tab("/?day=1")
+  second = open_tab("/?day=1")
+  for _ in 0..4 { first.click("Hint") }
+  first.click("Run the trains")
+  second.reload()
+  second.click("Take back SPOON")
+  expect first.is_visible("SPOON on stall 2")
+  first.click("Skip to the end")
+  second.reload()
+  for tab in [first, second] {
+    expect readings(tab) == ["PLANT", "PLAT", "BEAD", "BED"]
+    expect tab.attribute(css(".notice .stars"), "aria-label") == "3 of 3 stars"
+  }
+}
+
 test "saved words that break the rules are left on the cart" {
   tab = open_tab("/?day=2")
   words = `{"word":"plané","row":2,"start":1},{"word":"planet","row":0,"start":1},{"word":"flour","row":9,"start":1}`
