@@ -39,6 +39,19 @@ pub fn open(wanted: Outing) {
   tidy_up()
 }
 
+live saved = progress.saved_game(@outing, @settled.market)
+
+// Another tab's moves are taken up here, or this tab's next move would wipe them out.
+task follow_other_tabs {
+  run while not service.is_running
+  restart on @saved
+
+  newest = copy @saved else return
+  if newest.rows == @settled.rows { return }
+  @settled = newest
+  tidy_up()
+}
+
 pub fn tidy_up() {
   let_go()
   @hint_text = none
@@ -55,7 +68,7 @@ fn change(make_move: fn(edit Game)) {
   if @game.rows != shown { sound.clack() }
   if @settled.rows == before { return }
   tidy_up()
-  progress.save(@outing, @settled)
+  progress.save_words(@outing, @settled)
 }
 
 // Shows where a dragged word would land, and returns whether there's such a place.

@@ -3,6 +3,7 @@ import json { Json }
 import storage
 import ../rules/days { days }
 import ../rules/game { Game }
+import ../rules/market { Market }
 import ../rules/outings { Outing }
 import ../rules/takings { Stars }
 
@@ -35,16 +36,19 @@ pub fn first_unfinished_day() -> Outing? {
 }
 
 // Saved words are laid again by the usual rules, so nothing in storage can break a stall.
-pub fn resume(outing: Outing) -> Game {
-  fresh = outing.new_game()
-  market = @saved.value.markets.get(key_of(outing)) else return fresh
-  var game = Game.new(fresh.market)
-  for laid in market.words { _ = game.lay(laid.word, laid.row, laid.start) }
+pub fn saved_game(outing: Outing, market: Market) -> Game? {
+  found = try @saved.value.markets.get(key_of(outing))
+  var game = Game.new(market)
+  for laid in found.words { _ = game.lay(laid.word, laid.row, laid.start) }
   game
 }
 
-// `stars` is what the trains gave, if they've just run. Only the best is kept.
-pub fn save(outing: Outing, game: Game, stars: Stars = 0) {
+pub fn resume(outing: Outing) -> Game {
+  fresh = outing.new_game()
+  saved_game(outing, fresh.market) else fresh
+}
+
+fn words_of(game: Game) -> List<SavedWord> {
   var words = List<SavedWord>()
   for row, laid in game.rows {
     if laid is some(placement) {
@@ -52,10 +56,20 @@ pub fn save(outing: Outing, game: Game, stars: Stars = 0) {
     }
   }
 
-  key = key_of(outing)
+  words
+}
+
+pub fn save_words(outing: Outing, game: Game) {
+  (key, words) = (key_of(outing), words_of(game))
+  @saved.change(it => it.markets.get_or_insert(key, SavedMarket {}).words = copy words)
+}
+
+// Only the best stars are kept. Any saved words stay, since another tab may have laid them while
+// the trains ran.
+pub fn save_stars(outing: Outing, game: Game, stars: Stars) {
+  (key, words) = (key_of(outing), words_of(game))
   @saved.change(it => {
-    edit market = it.markets.get_or_insert(key, SavedMarket {})
-    market.words = copy words
+    edit market = it.markets.get_or_insert(key, SavedMarket { words })
     market.best = max(market.best, stars)
   })
 }

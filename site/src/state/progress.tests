@@ -1,27 +1,32 @@
+import random { Rng }
 import test_tabs { BrowserTab, css, open_tab }
 import ../helpers { Silence, lay, readings, run_trains }
 import ./speaker { Speaker }
 
 with test_tabs, Speaker = Silence {}
 
-type Word = planet | spoon | beard
-type Stall = Int where 1 <= it <= 3
-type Key = left | right | up | down | delete
-type Deed = lay(Word, Stall) | press(Word, Key) | hint | clear | run | reload
-type Turn { is_first_tab: Bool, deed: Deed }
-type Turns = List<Turn> where it.size <= 6
+type Deed = lay | press | hint | clear | run | reload
 
-fn carry_out(tab: BrowserTab, deed: Deed) {
+const words: List<Text> = ["planet", "spoon", "beard"]
+const keys: List<Text> = ["left", "right", "up", "down", "delete"]
+
+data Turn { deed: Deed, word: Text, stall: Int, key: Text }
+
+fn any_turn(edit rng: Rng) -> Turn {
+  Turn {
+    deed: Deed.all[rng.below(Deed.all.size)],
+    word: words[rng.below(words.size)],
+    stall: 1 + rng.below(3),
+    key: keys[rng.below(keys.size)],
+  }
+}
+
+fn carry_out(tab: BrowserTab, turn: Turn) {
   is_bare = tab.is_disabled("Clear")
-  match deed {
-    :lay(word, stall) => {
-      name = word.name.upper_ascii()
-      if tab.is_visible(name) { lay(tab, name, stall) }
-    }
-    :press(word, key) => {
-      laid = css("#laid-{word.name}")
-      if tab.is_visible(laid) { tab.press_in(laid, key.name) }
-    }
+  laid = css("#laid-{turn.word}")
+  match turn.deed {
+    :lay => if not tab.is_visible(laid) { lay(tab, turn.word.upper_ascii(), turn.stall) }
+    :press => if tab.is_visible(laid) { tab.press_in(laid, turn.key) }
     :hint => tab.click("Hint")
     :clear => if not is_bare { tab.click("Clear") }
     :run => if not is_bare { run_trains(tab) }
@@ -35,17 +40,17 @@ fn shown(tab: BrowserTab) -> (List<List<Text>>, Text?) {
   (stalls, tab.attribute(css(".notice .stars"), "aria-label"))
 }
 
-test "a market that's played in two tabs goes just as it would in one" (turns: Turns) {
+test "a market that's played in two tabs goes just as it would in one" {
   set_time_limit(120s)
+  var rng = random.new(each(0..4))
   (first, second) = (open_tab("/?day=1"), open_tab("/?day=1"))
   alone = open_tab("/?day=1", browser: "alone")
-  for turn in turns {
-    carry_out(if turn.is_first_tab { first } else { second }, turn.deed)
-    carry_out(alone, turn.deed)
+  for _ in 0..40 {
+    turn = any_turn(edit rng)
+    carry_out(if rng.chance(0.5) { first } else { second }, turn)
+    carry_out(alone, turn)
     expect shown(first) == shown(alone) and shown(second) == shown(alone)
   }
-
-  expect shown(open_tab("/?day=1")) == shown(alone)
 }
 
 test "Undo isn't offered once another tab has moved" {

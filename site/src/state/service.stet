@@ -101,7 +101,7 @@ fn finish() {
   @trip = none
   @judged = play.game.rows
   stars = takings.stars(play.game)
-  progress.save(play.outing, play.game, stars: stars)
+  progress.save_stars(play.outing, play.game, stars)
   if stars == 3 { sound.fanfare() }
 }
 
