@@ -209,3 +209,11 @@ test "going from a full market to a smaller one leaves nothing behind" {
   tab.click("Day 1: Opening day, 0 of 3 stars")
   expect readings(tab) == ["PLANT", "PLAT"] and tab.count(css(".landing, .result")) == 0
 }
+
+test "Back returns to a day that was won at the site's own address" {
+  tab = open_tab("/")
+  win_opening_day(tab)
+  tab.click("Next day")
+  tab.back()
+  expect title(tab) == "Opening day"
+}
