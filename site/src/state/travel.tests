@@ -217,3 +217,14 @@ test "Back returns to a day that was won at the site's own address" {
   tab.back()
   expect title(tab) == "Opening day"
 }
+
+test "the address gives anyone the market that's open, however it was reached" {
+  tab = open_after_winning(each(0, 5, 12))
+  tab.visit(each("/", "/?day=99", "/?fair=x", "/?day=&fair=", "/?day=3", "/?day=0&fair=4"))
+  friend = open_blank_tab(browser: "friend")
+
+  // Left to its own progress, this browser would open the second day.
+  friend.store(:local, "railway-market", `{"markets":{"day 1":{"best":3}}}`)
+  friend.visit(tab.address())
+  expect title(friend) == title(tab)
+}
