@@ -13,11 +13,11 @@ pub fn todays_fair() -> Outing {
   outings.fair_of(time.date(Clock.now() + 1m * Window.utc_offset_minutes()))
 }
 
+fn named_in_address() -> Outing? { Outing.from_query(router.query("day"), router.query("fair")) }
+
 // An address that names no market leads to where the player left off.
 pub fn destination() -> Outing {
-  Outing.from_query(router.query("day"), router.query("fair"))
-    else progress.first_unfinished_day()
-    else todays_fair()
+  named_in_address() else progress.first_unfinished_day() else todays_fair()
 }
 
 task follow_address {
@@ -25,8 +25,8 @@ task follow_address {
 
   wanted = destination()
 
-  // A fair says that its address can be sent to a friend, so the address has to name it.
-  if wanted is :fair(_) and router.query("fair") is none { router.replace(wanted.href()) }
+  // Where the player left off keeps changing, so Back, a reload and a friend all need the name.
+  if named_in_address() is none { router.replace(wanted.href()) }
   if wanted == play.outing { return }
   dragging.cancel()
   service.forget()
