@@ -1,4 +1,4 @@
-import test_tabs { css, open_tab, wait }
+import test_tabs { BrowserTab, css, open_tab, wait }
 import ./helpers { Silence, hinged, lay }
 import ./state/speaker { Speaker }
 
@@ -129,4 +129,29 @@ test "each stall is drawn with its own awnings, and each word starts in its own 
   word = tab.bounding_box(css("#laid-bellow"))
   expect ((word.x - board.x) * 700.0 / board.width).round() == 20.0 + 3.0 * 60.0
   expect ((word.y - board.y) * 700.0 / board.width).round() == 84.0 + 128.0
+}
+
+fn hold(tab: BrowserTab, key: Str, repeats: Int) {
+  tab.key_down(key)
+  for _ in 0..repeats { tab.key_repeat(key) }
+  tab.key_up(key)
+}
+
+test "holding H gives one hint, and not the whole answer" {
+  tab = open_tab("/?day=3")
+  hold(tab, "h", 8)
+  expect tab.texts(css(".hint")) == ["MARKET suits stall 1. See if you can find its fold."]
+}
+
+test "holding R starts the trains without skipping them" {
+  tab = open_tab("/")
+  hold(tab, "r", 1)
+  expect tab.is_visible("Skip to the end")
+}
+
+test "the browser's key for Back doesn't slide a word" {
+  tab = open_tab("/")
+  lay(tab, "SPOON", 2)
+  tab.press("alt+left")
+  expect hinged(tab, "SPOON") == "OO"
 }
