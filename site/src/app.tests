@@ -1,5 +1,6 @@
 import test_tabs { BrowserTab, css, open_tab, wait }
 import ./helpers { Silence, hinged, lay }
+import ./state/commands { commands }
 import ./state/speaker { Speaker }
 
 with test_tabs, Speaker = Silence {}
@@ -154,4 +155,45 @@ test "the browser's key for Back doesn't slide a word" {
   lay(tab, "SPOON", 2)
   tab.press("alt+left")
   expect hinged(tab, "SPOON") == "OO"
+}
+
+// SPOON is on the second stall, with room to move each way, and has the focus.
+fn open_with_spoon(browser: Str) -> BrowserTab {
+  tab = open_tab("/?day=1", browser: browser)
+  tab.click("Take back PLANET")
+  lay(tab, "SPOON", 2)
+  tab
+}
+
+test "a key that's held does just what one press does, apart from the arrows" {
+  set_time_limit(120s)
+  key = each(commands.map(command => Text(command.keys)) + ["enter", "delete", "backspace"])
+  (held, pressed) = (open_with_spoon("held"), open_with_spoon("pressed"))
+  if each(false, true) {
+    // The word is in the hand, so the focus is on a stall.
+    for tab in [held, pressed] { tab.press("enter") }
+  }
+
+  hold(held, key, 3)
+  pressed.press(key)
+  expect held.screen() == pressed.screen()
+}
+
+test "a held arrow goes on sliding a word" {
+  tab = open_with_spoon("held")
+  hold(tab, "right", 3)
+  expect hinged(tab, "SPOON") == "PO"
+  hold(tab, "left", 3)
+  expect hinged(tab, "SPOON") == "ON"
+}
+
+test "a word leaves every key with Alt, Ctrl or Meta to the browser" {
+  tab = open_with_spoon("tab")
+  before = tab.screen()
+  for modifier in ["alt", "ctrl", "meta"] {
+    for key in ["left", "right", "up", "down", "enter", "space", "delete", "backspace"] {
+      tab.press("{modifier}+{key}")
+      expect tab.screen() == before
+    }
+  }
 }
