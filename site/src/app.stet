@@ -42,6 +42,7 @@ view Page() {
     class="page light"
     on.keydown={
       wanted = @keys.press(event, commands) else return
+      if event.repeat { return }
       dragging.cancel()
       perform(wanted)
     }

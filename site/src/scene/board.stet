@@ -59,12 +59,15 @@ view LaidWord(row: Int, placement: Placement) {
   live over_rails = @stall.crossing.rails - placement.start
 
   fn press(event: KeyEvent) {
+    // These are the browser's, as Alt+Left is for Back.
+    if event.alt or event.ctrl or event.meta { return }
+
     match event.key {
       "ArrowLeft" => play.slide(@word, -1)
       "ArrowRight" => play.slide(@word, 1)
       "ArrowUp" => play.move_to_bare_stall(@word, -1)
       "ArrowDown" => play.move_to_bare_stall(@word, 1)
-      "Enter" | " " => play.pick_up(@word)
+      "Enter" | " " => if not event.repeat { play.pick_up(@word) }
       "Delete" | "Backspace" => {
         Window.focus("cart-{@word}")
         play.take_back(@word)
