@@ -131,3 +131,20 @@ test "Undo isn't offered after another move, or in another market" {
   tab.click("Day 2: Round the bend, 0 of 3 stars")
   expect not tab.is_visible("Undo")
 }
+
+test "a word that's clicked twice keeps its fold" {
+  tab = open_tab("/")
+  tab.click("PLANET on stall 1")
+  tab.click("Lay PLANET on stall 1")
+  expect readings(tab) == ["PLANT", "PLAT"] and tab.count(css(".landing")) == 0
+}
+
+test "Enter twice on a word of a full market knocks no other word off" {
+  tab = open_tab("/")
+  lay(tab, "SPOON", 2)
+  lay(tab, "BEARD", 3)
+  before = readings(tab)
+  tab.press("enter")
+  tab.press("enter")
+  expect readings(tab) == before and tab.is_focused("BEARD on stall 3")
+}
