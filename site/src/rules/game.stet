@@ -87,6 +87,9 @@ spec fn Game.centered(self, word: Str, row: Int) -> Int {
 // Lays a word with its middle over the rails.
 pub fn Game.lay_centered(edit self, word: Str, row: Int) -> Bool {
   claim result == old @has_room(word, row)
+  // A word that's put down where it was picked up keeps its fold.
+  claim if old @row_of(word) == row { result and @rows == old @rows }
+
   claim if result {
     @has_laid(old self, word, row, @centered(word, row))
   } else {

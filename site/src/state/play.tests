@@ -148,3 +148,17 @@ test "Enter twice on a word of a full market knocks no other word off" {
   tab.press("enter")
   expect readings(tab) == before and tab.is_focused("BEARD on stall 3")
 }
+
+test "Enter twice on a laid word changes nothing, whichever stalls are bare" {
+  tab = open_tab("/")
+  for _ in 0..each(0, 2, 4) { tab.click("Hint") }
+  before = tab.screen()
+  for word in ["planet", "spoon", "beard"] {
+    laid = css("#laid-{word}")
+    if not tab.is_visible(laid) { continue }
+    tab.press_in(laid, "enter")
+    expect tab.count(css(".landing")) == 3
+    tab.press("enter")
+    expect tab.is_focused(laid) and tab.screen() == before
+  }
+}
