@@ -84,18 +84,18 @@ spec fn Game.centered(self, word: Str, row: Int) -> Int {
   @market.stalls[row].crossing.rails - word.size / 2
 }
 
-// Lays a word with its middle over the rails.
+// Lays a word with its middle over the rails, unless it's on that stall already.
 pub fn Game.lay_centered(edit self, word: Str, row: Int) -> Bool {
   claim result == old @has_room(word, row)
-  // A word that's put down where it was picked up keeps its fold.
-  claim if old @row_of(word) == row { result and @rows == old @rows }
 
-  claim if result {
+  // A word that's put down where it was picked up keeps its fold.
+  claim if result and old @row_of(word) != row {
     @has_laid(old self, word, row, @centered(word, row))
   } else {
     identical(self, old self)
   }
 
+  if @row_of(word) == row { return true }
   stall = @market.stalls.get(row) else return false
   @lay(word, row, stall.crossing.rails - word.size / 2)
 }

@@ -148,7 +148,7 @@ view Landing(word: Str, row: Int) {
     style.--y={row_top(row)}
     style.--columns={stall.last - stall.first + 1}
     aria-label="Lay {word.upper_ascii()} on stall {row + 1}"
-    autofocus={row == (play.game.rows.find(none) else 0)}
+    autofocus={row == (play.game.row_of(word) else play.game.rows.find(none) else 0)}
     on.click={
       play.put_down(row)
       Window.focus("laid-{word}")
