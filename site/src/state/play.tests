@@ -162,3 +162,21 @@ test "Enter twice on a laid word changes nothing, whichever stalls are bare" {
     expect tab.is_focused(laid) and tab.screen() == before
   }
 }
+
+test "a hint doesn't say that a word can't stay when it could" {
+  // Either CASTLE or FLOUR has to make way for PETAL.
+  tab = open_tab("/?day=2")
+  words = `[{"word":"castle","row":1,"start":1},{"word":"flour","row":2,"start":5}]`
+  tab.store(:local, "railway-market", `{"markets":{"day 2":{"words":` + words + "}}}")
+  tab.reload()
+  expect press_hint(tab)
+    == "CASTLE suits stall 1. It came from stall 2, because the market can't be finished with it there, unless another stall changes instead."
+}
+
+test "a hint doesn't ask for a fold that it has just given" {
+  // SHOWERED fills its stall, so there's nowhere to slide it.
+  tab = open_tab("/?fair=16")
+  said = press_hint(tab)
+  expect tab.is_visible("SHOWERED on stall 1") and tab.count(css(".nudge")) == 0
+  expect said == "SHOWERED suits stall 1, and that's where it folds."
+}
