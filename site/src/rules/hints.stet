@@ -153,6 +153,16 @@ pub fn follow(edit game: Game, hint: Hint) {
   _ = game.lay(hint.placement.word, hint.row, hint.placement.start)
 }
 
+// What the player is told. `game` is as it was before the hint.
+pub fn wording(_game: Game, hint: Hint) -> Text {
+  name = hint.placement.word.upper_ascii()
+  match hint.help {
+    :word => "{name} suits stall {hint.row + 1}. See if you can find its fold."
+    :move(from) => "{name} suits stall {hint.row + 1}. It came from stall {from + 1}, because the market can't be finished with it there."
+    :slide => "That's where {name} folds."
+  }
+}
+
 // Follows the hints from any arrangement, and returns whether they win with at most two for each
 // stall. The page never calls this, which is here for its claim.
 pub fn two_a_stall_win(take game: Game) -> Bool {

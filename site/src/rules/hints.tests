@@ -50,6 +50,31 @@ fn fewest_undone(game: Game, row: Int = 0, used: [Text] = []) -> Int? {
     .min()
 }
 
+// Whether the market can be finished with this stall as it is, whatever becomes of the others.
+fn could_stay(game: Game, row: Int) -> Bool {
+  laid = game.rows[row] else panic("a bare stall")
+  var alone = Game.new(game.market)
+  alone.lay(laid.word, row, laid.start) and fewest_undone(alone) == 0
+}
+
+// Each thing that a hint can say is said when it's true, and only then.
+fn check_wording(before: Game, hint: Hint, after: Game) {
+  said = wording(before, hint)
+  word = hint.placement.word
+  expect said.contains(word.upper_ascii())
+  is_new_here = before.row_of(word) != hint.row
+  expect said.contains("suits stall {hint.row + 1}") == is_new_here
+
+  if before.row_of(word) is some(from) and takings.trades_all_day(before, from) {
+    expect said.contains("came from stall {from + 1}")
+    expect said.ends_with("can't be finished with it there.") == not could_stay(before, from)
+  } else {
+    expect not said.contains("came from")
+    expect said.ends_with("folds.") == takings.trades_all_day(after, hint.row)
+    expect said.ends_with("find its fold.") == not takings.trades_all_day(after, hint.row)
+  }
+}
+
 // Follows the hints to the end.
 fn check_hints(take game: Game) {
   unavoidable = fewest_undone(game)
@@ -60,6 +85,7 @@ fn check_hints(take game: Game) {
 
     before = copy game
     follow(edit game, hint)
+    check_wording(before, hint, game)
     for row, laid in before.rows {
       if takings.trades_all_day(before, row) and game.rows[row] != laid { undone += 1 }
     }
@@ -108,6 +134,22 @@ test "of two right stalls that can't both stay, hints undo just one" {
   expect game.lay("castle", 1, 1) and game.lay("flour", 2, 5)
   expect takings.stalls_trading_all_day(game) == 2 and fewest_undone(game) == 1
   check_hints(game)
+}
+
+test "hints are true and gentle after any two stalls of a day are made right" {
+  set_time_limit(120s)
+  bare = game_of_day(each(0..days.size))
+  for lower in 0..bare.rows.size {
+    for upper in 0..lower {
+      for one in right_placements(bare, upper) {
+        for other in right_placements(bare, lower) {
+          var game = copy bare
+          expect game.lay(one.word, upper, one.start) and game.lay(other.word, lower, other.start)
+          check_hints(game)
+        }
+      }
+    }
+  }
 }
 
 fn rare_words(game: Game, row: Int, placement: Placement) -> Int {

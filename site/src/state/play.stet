@@ -112,13 +112,9 @@ pub fn give_hint() {
     return
   }
 
+  said = hints.wording(@settled, hint)
   change(it => hints.follow(edit it, hint))
-  name = hint.placement.word.upper_ascii()
-  @hint_text = match hint.help {
-    :word => "{name} suits stall {hint.row + 1}. See if you can find its fold."
-    :move(from) => "{name} suits stall {hint.row + 1}. It came from stall {from + 1}, because the market can't be finished with it there."
-    :slide => "That's where {name} folds."
-  }
+  @hint_text = said
 }
 
 pub fn clear() {
