@@ -154,13 +154,29 @@ pub fn follow(edit game: Game, hint: Hint) {
 }
 
 // What the player is told. `game` is as it was before the hint.
-pub fn wording(_game: Game, hint: Hint) -> Text {
+pub fn wording(game: Game, hint: Hint) -> Text {
   name = hint.placement.word.upper_ascii()
+  suits = "{name} suits stall {hint.row + 1}"
   match hint.help {
-    :word => "{name} suits stall {hint.row + 1}. See if you can find its fold."
-    :move(from) => "{name} suits stall {hint.row + 1}. It came from stall {from + 1}, because the market can't be finished with it there."
+    :word => {
+      is_folded = game.market.stalls[hint.row].survives_all(hint.placement, game.market.trains)
+      if is_folded {
+        "{suits}, and that's where it folds."
+      } else {
+        "{suits}. See if you can find its fold."
+      }
+    }
+    :move(from) => {
+      proviso = if can_stay(game, from) { ", unless another stall changes instead" } else { "" }
+      "{suits}. It came from stall {from + 1}, because the market can't be finished with it there{proviso}."
+    }
     :slide => "That's where {name} folds."
   }
+}
+
+// Whether some finish leaves this stall as it is, whatever it does to the others.
+fn can_stay(game: Game, row: Int) -> Bool {
+  finishes.all(game.market).any(finish => game.rows[row] == finish[row])
 }
 
 // Follows the hints from any arrangement, and returns whether they win with at most two for each
