@@ -23,6 +23,16 @@ test "a spare word is no use on any of its day's stalls" {
   }
 }
 
+// The page offers every stall for a word that's in the hand.
+test "each of a day's words fits on every stall" {
+  for day in days {
+    market = day.market() else panic("{day.title} has no market")
+    for stall in market.stalls {
+      for word in market.cart { expect not stall.placements(word).is_empty() }
+    }
+  }
+}
+
 // The dictionary is only complete for the stock.
 test "the days use only words from the stock" {
   for day in days {

@@ -93,6 +93,14 @@ spec fn is_step_toward(game: Game, hint: Hint, finish: [Placement]) -> Bool {
       or not stall.survives_all(hint.placement, game.market.trains))
 }
 
+// Whether this lays the hint's word on the hint's stall, and leaves its fold to be found.
+spec fn is_unsolved(game: Game, hint: Hint, placement: Placement) -> Bool {
+  stall = game.market.stalls[hint.row]
+  placement.word == hint.placement.word
+    and stall.holds(placement)
+    and not stall.survives_all(placement, game.market.trains)
+}
+
 pub fn next(game: Game) -> Hint? {
   claim never panics
   claim (result is none) == (every row in 0..game.rows.size { takings.trades_all_day(game, row) })
@@ -135,6 +143,13 @@ pub fn next(game: Game) -> Hint? {
   claim if result is some(hint) {
     is_gentlest(game, best_finish(game, hint.row))
       and is_step_toward(game, hint, best_finish(game, hint.row))
+  }
+
+  // A hint that lays a word only gives its fold away if the word lasts wherever it's slid.
+  claim every other: Placement {
+    if result is some(hint) and hint.help != :slide and is_unsolved(game, hint, other) {
+      is_unsolved(game, hint, hint.placement)
+    }
   }
 
   for row in 0..game.rows.size {

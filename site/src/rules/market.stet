@@ -8,6 +8,12 @@ pub data Stall { first: Column, last: Column, crossing: Crossing }
 // A word has to stay on the awnings, and have a letter on each side of the rails. If it could lie
 // beside the railway, no train would ever trouble it.
 pub fn Stall.holds(self, placement: Placement) -> Bool {
+  spec columns = range_list(placement.start, placement.start + placement.word.size)
+  claim result
+    == ((every column in columns { @first <= column <= @last })
+      and (any column in columns { column < @crossing.rails })
+      and any column in columns { column > @crossing.rails })
+
   last_letter = placement.start + placement.word.size - 1
   @first <= placement.start < @crossing.rails < last_letter <= @last
 }
