@@ -11,24 +11,30 @@ It's written in Stet, whose pages are experimental. It has only been tried in Ch
     stet test           # runs the tests, some of them in Chromium
     stet release        # writes the site to site/dist
 
+## A question for the owner
+Should the dictionary take more rare words, at the price of changing a few fairs? It has every fold that's in Vim's English spelling list, apart from abbreviations and scraps. But it shuts a stall for some real words, such as BARM, BATT, CERE, GROT, ORT, SEC, SPIRT, STIPE and WINEY. No market needs one. Adding them would change 5 of fairs 1 to 1,000, where a spare would then last the day, as BARMAN would in fair 684. They're left out, because a number has to go on giving the same fair. The other way is a second dictionary, for new fairs only.
+
 ## Choices where the brief is silent
 - A word needs a letter on each side of the rails, so it can't hide beside the railway. A wide train may still take a whole end, and then what's left is read by itself.
 - Trains are one to four letters wide, and each one passes every stall. One of even width hangs over the inside of a bend.
 - Each word on the cart can be used once.
 - A stall that's still a word takes a coin for each letter of the train's width. Half of the day's coins earn one star, three quarters earn two, and all of them earn three. Hints and retries are free.
+- A dragged word is only shown where it would land. Nothing is changed or saved until it's dropped.
+- A market that's open in several tabs has the same words in each. A tab whose trains are running catches up when they've gone.
+- The site's own address leads to the first day that isn't won, or else to today's fair. The address then changes to name that market, so Back and a reload keep it, and so does a bookmark.
 - The dictionary holds only the 721 words that can be on a cart, and about 1,800 that their folds spell. They were picked by hand, with the help of Vim's English spelling list. It takes many rare words, and no abbreviations on purpose, but it may lack one that you know. Changing a word list changes the fairs that people have shared and won, so a test fails if one does change.
 
 ## Hints
 A stall is *right* when it would trade all day, whether or not the trains have run. A *finish* makes every stall right, and most markets have several.
 
-A hint is for the topmost stall that isn't right, and leads toward one finish. If that stall already has the finish's word, the hint slides it to its fold. Otherwise it lays the word, and the stall's next hint gives the fold. The finish is chosen by these, in order:
+A hint is for the topmost stall that isn't right, and leads toward one finish. If that stall already has the finish's word, the hint slides it to its fold. Otherwise it lays the word, and the stall's next hint gives the fold. A word that lasts wherever it's slid needs no second hint, and the first says so. The finish is chosen by these, in order:
 1. It undoes the fewest right stalls, so none if that's possible.
 2. It uses the word that's on the hinted stall, even if that word's fold is rare.
 3. Its folds spell the fewest rare words, over all the stalls.
 4. It's the one that the market was made from. So a freshly opened market is always led to that one.
 5. It leaves its rare words to the lower stalls.
 
-When no finish keeps every right stall, a hint may take a word from one. It names the word and both stalls, and says that the market can't be finished with the word where it was. That means with the other right stalls as they are, since sometimes either of two could stay, but not both. If the stall that lost its word is now the topmost that isn't right, the next hint is for that one.
+When no finish keeps every right stall, a hint may take a word from one. It names the word and both stalls, and says that the market can't be finished with the word where it was. Sometimes either of two could stay, but not both, and then it adds "unless another stall changes instead". If the stall that lost its word is now the topmost that isn't right, the next hint is for that one.
 
 ## The rules, and how they're kept
 These are proved of the code in site/src/rules, for every call that returns.
@@ -42,8 +48,8 @@ These are proved of the code in site/src/rules, for every call that returns.
 - Exactly five of a fair's words can last the day, and its answers fold to everyday words.
 
 **Moves**
-- A laid word came from the cart, is on just one stall, stays on its awnings, and loses a letter to every train.
-- A word from the cart is laid whenever the stall has room for it, as near as it can be to where it's wanted. For a click, that's with its middle over the rails. It leaves its old stall bare, and moves no other word but the one that it replaces.
+- A laid word came from the cart, is on just one stall, stays on its awnings, has a letter on each side of the rails, and loses a letter to every train.
+- A word from the cart is laid whenever the stall has room for it, as near as it can be to where it's wanted. For a click, that's with its middle over the rails. It leaves its old stall bare, and moves no other word but the one that it replaces. A word that's picked up by a click and put down on its own stall stays as it was.
 - A slide moves a word by one column if its stall holds it there, and nothing else moves.
 - A move up or down takes a word to the nearest bare stall in that direction that has room for it, or else changes nothing. It never knocks a word off the market.
 
@@ -57,19 +63,20 @@ These are proved of the code in site/src/rules, for every call that returns.
 - Following the hints wins three stars from any arrangement of any market, with at most two hints for each stall.
 - While the market can be finished around all the right stalls, a hint disturbs none of them, and its word, or the fold that it slides to, is part of such a finish. It slides the stall's own word whenever that word can be.
 - Otherwise it leads toward a finish that undoes the fewest right stalls.
+- A hint that lays a word leaves its fold to be found, unless the word lasts wherever it's slid.
 - A hint is marked as taking a right stall's word exactly when it does, and with that stall.
 
-It's also proved, in site/src/scene/journey.stet, that a row counts as folded whenever any of a train's length is level with it. A train starts before it has folded or reached any stall, and doesn't count as gone until it has reached them all and they're open again.
+It's also proved, in site/src/scene/journey.stet, that a row counts as folded whenever any of a train's length is level with it. A train starts before it has folded or reached any stall, and doesn't count as gone until it has reached them all and they're open again. And the compiler checks that moving a dragged word saves nothing.
 
 The proofs stop at those functions, and take the dictionary as it's given. These are only tested:
 - That a number goes on giving the same fair. The tests hold fingerprints of 334 fairs and of the word lists, and see that the browser makes the same fairs as the rules' own tests.
 - That the dictionary is read from the word lists, and a day's stalls from its map.
 - All that the page draws, including the timetable that's shown in advance, the awnings folding and coming back in order, the coins that are counted while a train runs, and what a hint says.
-- That each click, key and drag makes the right move. So are Undo, saving, which market opens, and that nothing can be moved while a train is running.
+- That each click, key and drag makes the right move. So are Undo, saving, keeping tabs in step, which market opens, and that nothing can be moved while a train is running.
 - That a whole run of hints undoes no more right stalls than it must, prefers everyday words, and leads a freshly opened market to its own answers.
-- That a day's spare words are no use, and that each of a fair's words fits on every stall.
+- That a day's spare words are no use, and that each word of a day or a fair fits on every stall.
 
-Nothing checks that the word lists are good English.
+No test checks that the word lists are good English.
 
 ## The code
 | In site/src | What it has |
