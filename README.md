@@ -11,18 +11,39 @@ It's written in Stet, whose pages are experimental. It has only been tried in Ch
     stet test           # runs the tests, some of them in Chromium
     stet release        # writes the site to site/dist
 
-## A question for the owner
-Should the dictionary take more rare words, at the price of changing a few fairs? It has every fold that's in Vim's English spelling list, apart from abbreviations and scraps. But it shuts a stall for some real words, such as BARM, BATT, CERE, GROT, ORT, SEC, SPIRT, STIPE and WINEY. No market needs one. Adding them would change 5 of fairs 1 to 1,000, where a spare would then last the day, as BARMAN would in fair 684. They're left out, because a number has to go on giving the same fair. The other way is a second dictionary, for new fairs only.
+## A limit
+The word lists stay as they are, for prize fairs too, because a number has to go on giving the same puzzle. They have every fold that's in Vim's English spelling list, apart from abbreviations and scraps. But they shut a stall for some real words, such as BARM, BATT, CERE, GROT, ORT, SEC, SPIRT, STIPE and WINEY. No market needs one. A prize fair has one solution by these lists, so a try that's staked on such a word is lost.
 
 ## Choices where the brief is silent
 - A word needs a letter on each side of the rails, so it can't hide beside the railway. A wide train may still take a whole end, and then what's left is read by itself.
 - Trains are one to four letters wide, and each one passes every stall. One of even width hangs over the inside of a bend.
 - Each word on the cart can be used once.
-- A stall that's still a word takes a coin for each letter of the train's width. Half of the day's coins earn one star, three quarters earn two, and all of them earn three. Hints and retries are free.
+- A stall that's still a word takes a coin for each letter of the train's width. Half of the day's coins earn one star, three quarters earn two, and all of them earn three. Hints and retries are free, except at a prize fair.
 - A dragged word is only shown where it would land. Nothing is changed or saved until it's dropped.
 - A market that's open in several tabs has the same words in each. A tab whose trains are running catches up when they've gone.
 - The site's own address leads to the first day that isn't won, or else to today's fair. The address then changes to name that market, so Back and a reload keep it, and so does a bookmark.
 - The dictionary holds only the 721 words that can be on a cart, and about 1,800 that their folds spell. They were picked by hand, with the help of Vim's English spelling list. It takes many rare words, and no abbreviations on purpose, but it may lack one that you know. Changing a word list changes the fairs that people have shared and won, so a test fails if one does change.
+
+## Prize fairs
+`?prize=N` opens prize fair N, for any number that a fair takes, and dates are numbered as they are for fairs. These must always hold:
+- Every prize fair has exactly one way to share out its words.
+- Nothing done on the page gives back a try or changes a decided result.
+- Every day and fair is the same puzzle as it always was, and keeps its saved words and stars.
+
+**The puzzle** has five stalls, nine different words and at least two trains. There's one way to choose a lasting word for every stall, even counting rare folds, and everyday folds can win it. At least two answers would also last on another stall, and at most one is right where a click drops it. Each spare gets past the first train somewhere.
+
+**Tries.** There are three, which all tabs share. A run needs a word on every stall, and uses a try as soon as the trains start, unless it's exactly the arrangement of an earlier run. A hint asks first, and uses a try whatever it says. Moving words, Clear and Undo are free.
+
+**The result** is Gold, Silver or Bronze if every stall trades all day on the first, second or third try, and otherwise "No rosette". After that, runs and hints are as at any fair. Stars are earned as usual throughout. "Copy result" copies the result, a line for each try and the address, or shows them if the browser refuses.
+
+**The record.** Markets has a calendar of results, which opens any date up to today. The streak is how many dates in a row have a rosette that was won on or before that date, by the player's clock. The row ends today, or yesterday while today's result is undecided.
+
+Where the ticket is silent:
+- A try that the browser can't save isn't taken, since a reload would give it back. The trains stay put or the hint is withheld, and the page says why.
+- The tab that's running the trains counts the try at once, but only shows how it went when they've gone. Stars still come at the end of a run, so leaving early keeps a rosette and earns no stars.
+- A rosette is won on the date when its trains start.
+- A prize fair has been begun once a word has been laid or a try used.
+- The calendar goes back to January 2000, since an earlier number isn't read as a date. It shows later months too, for dates that were opened by their address.
 
 ## Hints
 A stall is *right* when it would trade all day, whether or not the trains have run. A *finish* makes every stall right, and most markets have several.
