@@ -132,6 +132,17 @@ test "each stall is drawn with its own awnings, and each word starts in its own 
   expect ((word.y - board.y) * 700.0 / board.width).round() == 84.0 + 128.0
 }
 
+test "each stall has its number on its left end, within the picture" {
+  (address, numbers) = each(("/?day=1", "123"), ("/?day=12", "12345"), ("/?fair=5", "12345"))
+  tab = open_tab(address)
+  tab.resize(390, 700)
+  expect tab.texts(css(".number-plate")).join("") == numbers
+  frames = tab.bounding_boxes(css(".frame"))
+  for row, plate in tab.bounding_boxes(css(".number-plate")) {
+    expect plate.overlaps(frames[row]) and 0.0 <= plate.x < frames[row].x
+  }
+}
+
 fn hold(tab: BrowserTab, key: Str, repeats: Int) {
   tab.key_down(key)
   for _ in 0..repeats { tab.key_repeat(key) }

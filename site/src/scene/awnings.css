@@ -1,4 +1,4 @@
-.frame, .word {
+.frame, .word, .number-plate {
   position: absolute;
   left: calc(var(--x) * var(--u));
   top: calc(var(--y) * var(--u));
@@ -19,6 +19,20 @@
 .bay { background: #fffaf05c; }
 .bay + .bay { border-left: calc(2 * var(--u)) solid #8a654088; }
 .bay.hinged { background: color-mix(in srgb, var(--train) 26%, transparent); }
+
+/* It hangs off the stall's left end, between the first letter and the arrow that slides a word. */
+.number-plate {
+  align-items: center;
+  justify-content: center;
+  width: calc(25 * var(--u));
+  height: calc(34 * var(--u));
+  translate: calc(-19 * var(--u)) calc(13 * var(--u));
+  border-radius: calc(6 * var(--u));
+  background: var(--green);
+  color: var(--paper);
+  font: 700 calc(24 * var(--u)) / 1 var(--font-sans);
+  pointer-events: none;
+}
 
 .word {
   border-radius: calc(4 * var(--u));

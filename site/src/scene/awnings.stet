@@ -1,4 +1,4 @@
-// A stall's bare frame, and the lettered awnings that hang on it.
+// A stall's bare frame, its number, and the lettered awnings that hang on it.
 import ../rules/folding { Placement, Span, Train }
 import ../rules/market { Market }
 import ./geometry { cell, column_left, row_top }
@@ -20,6 +20,18 @@ pub view Frame(market: Market, row: Int) {
       }
     }
   </div>
+}
+
+// Hints name a stall by this number. A screen reader hears it in the label of the stall's word.
+pub view NumberPlate(market: Market, row: Int) {
+  <span
+    class="number-plate"
+    style.--x={column_left(market.stalls[row].first)}
+    style.--y={row_top(row)}
+    aria-hidden="true"
+  >
+    "{row + 1}"
+  </span>
 }
 
 pub view Word(market: Market, row: Int, placement: Placement, folded: Span?, ...div) {

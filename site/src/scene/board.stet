@@ -4,7 +4,7 @@ import ../rules/folding { Placement }
 import ../state/dragging
 import ../state/play
 import ../state/service
-import ./awnings { Frame, Word }
+import ./awnings { Frame, NumberPlate, Word }
 import ./confetti { Confetti }
 import ./geometry { cell, column_left, row_top }
 import ./ground { Ground }
@@ -32,6 +32,7 @@ pub view Board() {
       placement = play.game.rows[row] else continue
       <LaidWord row={row} placement={placement}/>
     }
+    for row in 0..play.game.rows.size { <NumberPlate market={play.game.market} row={row}/> }
     if not service.is_running {
       for row in 0..play.game.rows.size { <EntriesBelow row={row}/> }
     }
