@@ -10,7 +10,7 @@ part proofs/fairs
 
 const stall_count = 5
 const spare_count = 2
-const longest_word = 8
+pub const longest_word = 8
 
 // The rails keep to these columns, which leaves room for a word on either side.
 const leftmost_rails = 3
@@ -113,9 +113,9 @@ fn load_cart(
 
 // Stet keeps `below`, `float` and `shuffle` the same from one release to the next, but doesn't
 // promise that of `Rng.between` or `Rng.chance`. So fairs use only those three.
-fn between(edit rng: Rng, low: Int, high: Int) -> Int { low + rng.below(high - low + 1) }
+pub fn between(edit rng: Rng, low: Int, high: Int) -> Int { low + rng.below(high - low + 1) }
 
-fn winding_rails(edit rng: Rng) -> List<Column> {
+pub fn winding_rails(edit rng: Rng) -> List<Column> {
   claim result.size == stall_count
   claim every column in result { leftmost_rails <= column <= rightmost_rails }
   claim every row in 1..stall_count { (result[row] - result[row - 1]).abs() == 1 }
@@ -143,7 +143,7 @@ fn ending(stall: Stall, placement: Placement, trains: [Train]) -> Text {
 }
 
 // It's more fun to find a word that keeps both of its ends.
-fn folds_neatly(stall: Stall, placement: Placement, train: Train) -> Bool {
+pub fn folds_neatly(stall: Stall, placement: Placement, train: Train) -> Bool {
   fold = placement.fold(stall.crossing.span(train))
   not fold.left.is_empty() and not fold.right.is_empty() and words.is_everyday(fold.reading())
 }
@@ -201,7 +201,7 @@ fn tempts(stall: Stall, word: Word, train: Train) -> Bool {
 }
 
 // A good spare gets past the first train, but can't last the day on any stall.
-fn is_red_herring(word: Word, stalls: [Stall], trains: [Train]) -> Bool {
+pub fn is_red_herring(word: Word, stalls: [Stall], trains: [Train]) -> Bool {
   require trains.size > 0
   claim result
     == (not can_last(word, stalls, trains)

@@ -1,18 +1,4 @@
-import codec
-import sha256
-
-// This reads a stall letter by letter, without the game's own folding.
-fn plain_reading(stall: Stall, placement: Placement, train: Train) -> Text {
-  // These are in half columns, so that a train of even width has a whole number for its middle.
-  lean = if stall.crossing.lean == :left { -1 } else { 1 }
-  middle = 2 * stall.crossing.rails + (if train.width % 2 == 0 { lean } else { 0 })
-  var reading = ""
-  for i, letter in placement.word.bytes {
-    if (2 * (placement.start + i) - middle).abs() > train.width { reading.push(letter) }
-  }
-
-  reading
-}
+import ./helpers { digest, plain_reading }
 
 fn plainly_lasts(fair: Market, word: Word) -> Bool {
   fair.stalls.any(stall => {
@@ -78,8 +64,6 @@ fn drawing(number: Int) -> List<Text> {
 
   lines
 }
-
-fn digest(text: Str) -> Text { codec.hex(sha256.sha256(text))[..16] }
 
 // Players have shared fairs by their numbers, and their stars are saved by them. So if one of the
 // next three tests fails, undo the change, and don't copy the new answer into it.

@@ -1,0 +1,19 @@
+import codec
+import sha256
+import ./folding { Placement, Train }
+import ./market { Stall }
+
+// This reads a stall letter by letter, without the game's own folding.
+pub fn plain_reading(stall: Stall, placement: Placement, train: Train) -> Text {
+  // These are in half columns, so that a train of even width has a whole number for its middle.
+  lean = if stall.crossing.lean == :left { -1 } else { 1 }
+  middle = 2 * stall.crossing.rails + (if train.width % 2 == 0 { lean } else { 0 })
+  var reading = ""
+  for i, letter in placement.word.bytes {
+    if (2 * (placement.start + i) - middle).abs() > train.width { reading.push(letter) }
+  }
+
+  reading
+}
+
+pub fn digest(text: Str) -> Text { codec.hex(sha256.sha256(text))[..16] }
