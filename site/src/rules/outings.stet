@@ -1,21 +1,24 @@
-// Which market to go to: one of the days, counted from 1, or a fair.
+// Which market to go to: one of the days, counted from 1, a fair or a prize fair.
 import time
 import ./days { days }
 import ./fairs
 import ./game { Game }
+import ./prize_fairs
 
-pub type Outing = day(Int) | fair(Int)
+pub type Outing = day(Int) | fair(Int) | prize(Int)
 
-// Takes the parts of an address such as ?day=3 or ?fair=1234.
-pub fn Outing.from_query(day: Text?, fair: Text?) -> Outing? {
+// Takes the parts of an address such as ?day=3, ?fair=1234 or ?prize=1234.
+pub fn Outing.from_query(day: Text?, fair: Text?, prize: Text?) -> Outing? {
   if day?.parse_digits(10) is some(number) and 1 <= number <= days.size { return :day(number) }
-  :fair(try fair?.parse_digits(10))
+  if fair?.parse_digits(10) is some(number) { return :fair(number) }
+  :prize(try prize?.parse_digits(10))
 }
 
 pub fn Outing.href(self) -> Href {
   match self {
     :day(number) => "?day={number}"
     :fair(number) => "?fair={number}"
+    :prize(number) => "?prize={number}"
   }
 }
 
@@ -36,20 +39,21 @@ const months: List<Text> = [
   "November", "December",
 ]
 
+pub fn date_name(date: time.Date) -> Text { "{date.day} {months[date.month - 1]} {date.year}" }
+
 pub fn Outing.label(self) -> Text {
   match self {
     :day(number) => "Day {number} of {days.size}"
     :fair(number) => if date_of_fair(number) is none { "Travelling fair" } else { "Daily fair" }
+    :prize(_) => "Prize fair"
   }
 }
 
 pub fn Outing.title(self) -> Text {
   match self {
     :day(number) => days[number - 1].title
-    :fair(number) => {
-      date = date_of_fair(number) else return "Fair no. {number}"
-      "{date.day} {months[date.month - 1]} {date.year}"
-    }
+    :fair(number) => date_of_fair(number).map(date_name) else "Fair no. {number}"
+    :prize(number) => date_of_fair(number).map(date_name) else "Prize fair no. {number}"
   }
 }
 
@@ -57,6 +61,8 @@ pub fn Outing.advice(self) -> Text {
   match self {
     :day(number) => days[number - 1].advice
     :fair(_) => "Five of these seven words can last the day. Send a friend this page's address, and they'll get the same fair."
+    :prize(_) =>
+      "Five of these nine words can last the day, and there's only one way to share them out."
   }
 }
 
@@ -65,6 +71,7 @@ pub fn Outing.new_game(self) -> Game {
   market = match self {
     :day(number) => days[number - 1].market()
     :fair(number) => fairs.market(number)
+    :prize(number) => some(prize_fairs.market(number))
   }
 
   var game = Game.new(market else panic("{@title()} has no solution"))

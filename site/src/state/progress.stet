@@ -22,6 +22,7 @@ fn key_of(outing: Outing) -> Text {
   match outing {
     :day(number) => "day {number}"
     :fair(number) => "fair {number}"
+    :prize(number) => "prize {number}"
   }
 }
 

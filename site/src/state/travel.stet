@@ -13,7 +13,9 @@ pub fn todays_fair() -> Outing {
   outings.fair_of(time.date(Clock.now() + 1m * Window.utc_offset_minutes()))
 }
 
-fn named_in_address() -> Outing? { Outing.from_query(router.query("day"), router.query("fair")) }
+fn named_in_address() -> Outing? {
+  Outing.from_query(router.query("day"), router.query("fair"), router.query("prize"))
+}
 
 // An address that names no market leads to where the player left off.
 pub fn destination() -> Outing {

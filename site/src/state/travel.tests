@@ -2,6 +2,7 @@ import test_tabs { BrowserTab, css, open_blank_tab, open_tab, wait }
 import time
 import ../helpers { Silence, hinged, lay, readings, run_trains, verdicts }
 import ../rules/fairs
+import ../rules/prize_fairs
 import ./speaker { Speaker }
 
 with test_tabs, Speaker = Silence {}
@@ -106,6 +107,22 @@ test "a fair is the same in the browser, even with the largest number" {
   tab.visit("/?fair={Int.max_value()}")
   largest = fairs.market(Int.max_value()) else panic("the largest number has no fair")
   expect tab.texts(css(".tag")) == largest.cart.map(word => word.upper_ascii())
+}
+
+test "a prize fair is the same in the browser, even with the largest number" {
+  number = each(0, 20270109, Int.max_value())
+  tab = open_tab("/?prize={number}")
+  expect tab.is_visible("Prize fair") and tab.address() == "/?prize={number}"
+  expect tab.texts(css(".tag")) == prize_fairs.market(number).cart.map(word => word.upper_ascii())
+}
+
+test "a prize fair keeps its words apart from those of the fair with its number" {
+  tab = open_tab("/?prize=42")
+  lay(tab, "FORGIVE", 2)
+  tab.visit("/?fair=42")
+  tab.click("Hint")
+  tab.back()
+  expect tab.is_visible("FORGIVE on stall 2") and tab.count(css(".word")) == 1
 }
 
 test "stars that were saved for a fair belong to its number, and to no other market" {
