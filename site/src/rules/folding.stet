@@ -1,4 +1,5 @@
 // What a train does to a word. The market is a grid, with one letter to a column.
+import json { Json }
 
 pub const column_count = 11
 
@@ -60,6 +61,7 @@ pub type Word = Text where it.size <= column_count and it.is_ascii()
 
 // A word on a row of awnings, with its first letter in the column `start`.
 pub data Placement { word: Word, start: Column }
+pub Placement is Json
 
 // A word while a train is passing.
 pub data Fold { left: Text, hidden: Text, right: Text }
