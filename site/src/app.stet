@@ -8,12 +8,14 @@ import ./panel/help { Help }
 import ./panel/loose_word { LooseWord }
 import ./panel/outcome { Outcome }
 import ./panel/stars { StarRow }
+import ./panel/tries { Tries }
 import ./scene/board { Board }
 import ./scene/geometry
 import ./scene/timetable { Timetable }
 import ./state/commands { Action, commands }
 import ./state/dragging
 import ./state/play
+import ./state/prizes
 import ./state/progress
 import ./state/service
 import ./state/sound
@@ -64,7 +66,11 @@ view Page() {
         </div>
       </div>
       <section id="dock" class="dock" class.running={service.is_running} aria-label="Your words">
-        <p class="caption">"Drag a word onto a stall, then slide it."</p>
+        if prizes.card is some(card) {
+          <Tries card={card}/>
+        } else {
+          <p class="caption">"Drag a word onto a stall, then slide it."</p>
+        }
         <Cart/>
         <Controls/>
         <Outcome/>

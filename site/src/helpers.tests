@@ -1,4 +1,7 @@
 import test_tabs { BrowserTab, css }
+import ./rules/folding { Placement }
+import ./rules/market { Market }
+import ./rules/prize_fairs
 import ./state/speaker { Note, Speaker }
 
 pub data Silence {}
@@ -28,3 +31,35 @@ pub fn run_trains(tab: BrowserTab) {
   tab.click("Run the trains")
   tab.click("Skip to the end")
 }
+
+// The column of a laid word's first letter.
+pub fn start_of(tab: BrowserTab, word: Str) -> Int {
+  tab.attribute(css("#laid-{word}"), "aria-valuenow")?.to_int() else panic("{word} isn't laid")
+}
+
+// Puts a word on a stall by clicks, unless it's there already, and slides it to its place.
+pub fn place(tab: BrowserTab, placement: Placement, stall: Int) {
+  name = placement.word.upper_ascii()
+  if not tab.is_visible("{name} on stall {stall}") { lay(tab, name, stall) }
+  while start_of(tab, placement.word) < placement.start { tab.click("Slide {name} right") }
+  while start_of(tab, placement.word) > placement.start { tab.click("Slide {name} left") }
+}
+
+// A prize fair's answers, but with a spare on each of the `wrong` stalls.
+pub fn arrangement(fair: Market, wrong: [Int]) -> List<Placement> {
+  spares = fair.cart.filter(word => not fair.answers.any(answer => answer.word == word))
+  var laid = copy fair.answers
+  for i, stall in wrong { laid[stall - 1] = fair.stalls[stall - 1].placements(spares[i])[0] }
+  laid
+}
+
+pub fn fill(tab: BrowserTab, prize: Int, wrong: List<Int> = []) {
+  for row, placement in arrangement(prize_fairs.market(prize), wrong) {
+    place(tab, placement, row + 1)
+  }
+}
+
+pub fn tries_left(tab: BrowserTab) -> Text { tab.texts(css(".tries .left")).join("") }
+
+// This is empty while the result is undecided.
+pub fn award(tab: BrowserTab) -> Text { tab.texts(css(".tries .award")).join("") }

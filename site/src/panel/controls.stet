@@ -1,6 +1,7 @@
 // The buttons below the cart.
 import icons { Icon }
 import ../state/play
+import ../state/prizes
 import ../state/service
 
 pub view Controls() {
@@ -9,7 +10,7 @@ pub view Controls() {
     <button
       class="main"
       class.primary={not service.is_won}
-      disabled={play.game.is_empty()}
+      disabled={play.game.is_empty() or prizes.terms(play.game) == :needs_every_stall}
       on.click={if event.click_count < 2 { service.run_or_skip() }}
     >
       if service.is_running {

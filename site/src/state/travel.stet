@@ -9,9 +9,9 @@ import ./service
 
 const fair_count = 99_999
 
-pub fn todays_fair() -> Outing {
-  outings.fair_of(time.date(Clock.now() + 1m * Window.utc_offset_minutes()))
-}
+pub fn today() -> time.Date { time.date(Clock.now() + 1m * Window.utc_offset_minutes()) }
+
+pub fn todays_fair() -> Outing { outings.fair_of(today()) }
 
 fn named_in_address() -> Outing? {
   Outing.from_query(router.query("day"), router.query("fair"), router.query("prize"))

@@ -1,0 +1,42 @@
+.tries { display: grid; gap: 6px; }
+
+ol {
+  display: grid;
+  grid-template-columns: repeat(3, 1fr);
+  gap: 6px;
+  margin: 0;
+  padding: 0;
+  list-style: none;
+}
+
+li {
+  display: flex;
+  align-items: center;
+  justify-content: center;
+  gap: 2px;
+  height: 26px;
+  border-radius: 6px;
+  font-size: 0.8rem;
+  font-weight: 600;
+}
+
+.used { background: #eddfb9; }
+.unused { border: 1.5px dashed var(--brass-dark); color: var(--faint-ink); }
+
+.square {
+  display: grid;
+  place-items: center;
+  width: 15px;
+  height: 15px;
+  border-radius: 3px;
+  background: var(--bad);
+  color: #fff;
+  font-size: 10px;
+}
+
+.square :global(svg) { stroke-width: 3.5; }
+.traded { background: var(--good); }
+
+p { display: flex; flex-wrap: wrap; align-items: baseline; gap: 0 8px; margin: 0; }
+.left { font: 700 0.95rem / 1.3 var(--font-heading); }
+.terms { color: var(--faint-ink); font-size: 0.85rem; }

@@ -1,0 +1,42 @@
+// The tries that this browser has used at prize fairs. They're saved apart from the words, so that
+// no move in another tab can overwrite one.
+import json
+import storage
+import widgets/toasts
+import ../rules/game { Game }
+import ../rules/prize_record { Record }
+import ../rules/tries { Card, Terms }
+import ./play
+import ./travel
+
+const key = "railway-market-prizes"
+
+live saved = storage.slot(key, Record())
+
+// This is none unless a prize fair is open.
+pub live card: Card? = if play.outing is :prize(number) { @saved.value.card(number) } else { none }
+
+pub fn terms(game: Game) -> Terms { @card?.terms(game) else :free }
+
+// Uses a try if this run takes one, and returns whether the trains may start.
+pub fn pay_for_run(game: Game) -> Bool {
+  :prize(number) = play.outing else return true
+  if terms(game) != :one_try { return terms(game) == :free }
+  today = travel.today()
+  save(it => it.count_run(number, game, today))
+}
+
+// A reload would give back a try that wasn't saved, so such a try isn't taken at all. The slot's
+// own `change` would go on showing it, which is why the slot is only read.
+fn save(count: fn(edit Record)) -> Bool {
+  @saved.read_again()
+  if @saved.is_unreadable {
+    _ = Storage.set(:local, "{key}.unread", Storage.get(:local, key))
+  }
+
+  var record = copy @saved.value
+  count(edit record)
+  if Storage.set(:local, key, json.encode(record)) { return true }
+  toasts.show("A try can't be saved on this device just now, so it wasn't taken.", kind: :warning)
+  false
+}

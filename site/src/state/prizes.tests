@@ -1,0 +1,145 @@
+import test_tabs { BrowserTab, css, open_tab, role, wait }
+import ../helpers { Silence, award, fill, lay, run_trains, tries_left }
+import ./speaker { Speaker }
+
+with test_tabs, Speaker = Silence {}
+
+fn stars(tab: BrowserTab) -> Text? { tab.attribute(css(".notice .stars"), "aria-label") }
+
+test "a run needs every stall, a repeat is free, and a win on the second try is Silver" {
+  tab = open_tab("/?prize=42")
+  fill(tab, 42, wrong: [2, 5])
+  tab.click("Take back TERRACE")
+  tab.press("r")
+  expect tab.is_disabled("Run the trains") and not tab.is_visible("Skip to the end")
+  expect tab.is_visible("A run needs a word on every stall.") and tries_left(tab) == "3 tries left"
+
+  fill(tab, 42, wrong: [2, 5])
+  expect tab.is_visible("Running the trains uses one.")
+  run_trains(tab)
+  expect tries_left(tab) == "2 tries left" and award(tab) == ""
+  expect tab.count(css(".square.traded")) == 3 and tab.is_visible(role(:img, "Stall 5 was shut"))
+
+  tab.click("Slide TERRACE left")
+  tab.click("Slide TERRACE right")
+  expect tab.is_visible("You've tried this, so a run is free.")
+  run_trains(tab)
+  expect tries_left(tab) == "2 tries left"
+
+  fill(tab, 42)
+  run_trains(tab)
+  expect award(tab) == "Silver" and stars(tab) == "3 of 3 stars"
+}
+
+test "a run counts in every tab as soon as it starts, even after a reload or a change of market" {
+  (first, second) = (open_tab("/?prize=42"), open_tab("/?prize=42"))
+  fill(first, 42, wrong: [1])
+  first.click("Run the trains")
+  first.reload()
+  expect tries_left(first) == "2 tries left" and tries_left(second) == "2 tries left"
+
+  fill(second, 42)
+  second.click("Run the trains")
+  second.click("Markets")
+  second.click("Day 1: Opening day, 0 of 3 stars")
+  expect award(first) == "Silver" and second.count(css(".tries")) == 0
+  second.back()
+  expect award(second) == "Silver"
+}
+
+test "a try is counted while its trains run, but how it went waits for them" {
+  tab = open_tab("/?prize=42")
+  tab.set_frame_rate(10)
+  fill(tab, 42)
+  tab.click("Run the trains")
+  expect tries_left(tab) == "2 tries left" and award(tab) == ""
+  expect tab.texts(css(".tries li")) == ["Under way", "Try 2", "Try 3"]
+  wait(20s)
+  expect award(tab) == "Gold" and tab.count(css(".square.traded")) == 5
+}
+
+test "once the result is decided, any run is free and leaves it as it is" {
+  tab = open_tab("/?prize=42")
+  for stall in 1..=3 {
+    fill(tab, 42, wrong: [stall])
+    run_trains(tab)
+    tab.click("Clear")
+  }
+
+  expect award(tab) == "No rosette" and stars(tab) == "2 of 3 stars"
+  lay(tab, "TERRACE", 1)
+  run_trains(tab)
+  tab.click("Clear")
+  fill(tab, 42)
+  run_trains(tab)
+  expect award(tab) == "No rosette" and tries_left(tab) == "0 tries left"
+  expect stars(tab) == "3 of 3 stars"
+}
+
+test "a tab that hasn't heard of another's tries can't give them back" {
+  (tab, other) = (open_tab("/?prize=42"), open_tab("/?prize=42", browser: "other"))
+  fill(other, 42)
+  run_trains(other)
+  fill(tab, 42, wrong: [1])
+  tab.store(
+    :local,
+    "railway-market-prizes",
+    other.stored(:local, "railway-market-prizes"),
+    is_heard: false,
+  )
+  run_trains(tab)
+  expect award(tab) == "Gold" and tries_left(tab) == "2 tries left"
+}
+
+test "a try that can't be saved isn't taken" {
+  tab = open_tab("/?prize=42")
+  fill(tab, 42)
+  tab.set_storage_full(true)
+  for _ in 0..2 { tab.click("Run the trains") }
+  expect tab.is_visible("A try can't be saved on this device just now, so it wasn't taken.")
+  expect not tab.is_visible("Skip to the end")
+  expect tries_left(tab) == "3 tries left" and award(tab) == ""
+  tab.set_storage_full(false)
+  run_trains(tab)
+  tab.reload()
+  expect award(tab) == "Gold"
+}
+
+test "tries that can't be read are put aside, and not written over" {
+  tab = open_tab("/?prize=42")
+  tab.store(:local, "railway-market-prizes", "scribble")
+  fill(tab, 42)
+  run_trains(tab)
+  expect award(tab) == "Gold" and tab.stored(:local, "railway-market-prizes.unread") == "scribble"
+}
+
+test "what was saved before there were prize fairs is kept, and a fair's hints and runs are free" {
+  tab = open_tab("/?day=1")
+  day = `"day 2":{"best":3,"words":[{"word":"flour","row":0,"start":3}]}`
+  fair = `"fair 20270109":{"best":3,"words":[{"word":"splat","row":0,"start":5}]}`
+  tab.store(:local, "railway-market", `{"markets":{` + "{day},{fair}}}")
+  tab.visit("/?prize=20270109")
+  expect tab.count(css(".word")) == 0 and stars(tab) == "0 of 3 stars"
+  expect tries_left(tab) == "3 tries left"
+  fill(tab, 20270109)
+  run_trains(tab)
+
+  tab.visit("/?day=2")
+  expect tab.is_visible("FLOUR on stall 1") and stars(tab) == "3 of 3 stars"
+  tab.visit("/?fair=20270109")
+  expect tab.is_visible("SPLAT on stall 1") and stars(tab) == "3 of 3 stars"
+  for _ in 0..4 {
+    tab.click("Hint")
+    run_trains(tab)
+  }
+
+  expect tab.count(css(".word")) == 3 and tab.count(css(".tries")) == 0
+}
+
+test "BARM still shuts its stall in fair 684" {
+  tab = open_tab("/?fair=684")
+  lay(tab, "BARMAN", 3)
+  for _ in 0..3 { tab.press("left") }
+  run_trains(tab)
+  expect tab.texts(css("td.train-local .shuts .reading")) == ["BARM"]
+}
