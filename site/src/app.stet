@@ -1,4 +1,5 @@
 import icons { Icon }
+import widgets/dialog
 import widgets/shortcuts
 import widgets/toasts
 import ./panel/calendar { Calendar }
@@ -23,6 +24,9 @@ import ./state/speaker { BrowserSpeaker, Speaker }
 
 with Speaker = BrowserSpeaker {}
 
+// No hint ever takes a try without the player's say-so.
+claim before prizes.pay_for_hint() { dialog.confirm returned true }
+
 type Sheet = markets | help
 
 var sheet: Sheet? = none
@@ -30,7 +34,7 @@ var sheet: Sheet? = none
 fn perform(wanted: Action) {
   match wanted {
     :run => service.run_or_skip()
-    :hint => play.give_hint()
+    :hint => play.ask_for_hint()
     :markets => @sheet = :markets
     :help => @sheet = :help
     :cancel => play.let_go()
@@ -78,6 +82,7 @@ view Page() {
     </main>
     <LooseWord/>
     <toasts.ToastList/>
+    <dialog.ConfirmDialog/>
     if @sheet == :markets { <Calendar on.close={@sheet = none}/> }
     if @sheet == :help { <Help on.close={@sheet = none}/> }
   </div>

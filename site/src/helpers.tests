@@ -63,3 +63,8 @@ pub fn tries_left(tab: BrowserTab) -> Text { tab.texts(css(".tries .left")).join
 
 // This is empty while the result is undecided.
 pub fn award(tab: BrowserTab) -> Text { tab.texts(css(".tries .award")).join("") }
+
+pub fn buy_hint(tab: BrowserTab) {
+  tab.click("Hint")
+  tab.click("Use a try")
+}

@@ -21,7 +21,7 @@ pub view Controls() {
         "Run the trains"
       }
     </button>
-    <button disabled={service.is_running} on.click={play.give_hint()}>
+    <button disabled={service.is_running} on.click={play.ask_for_hint()}>
       <Icon name={icons.lightbulb}/>
       "Hint"
     </button>

@@ -1,8 +1,11 @@
 // The market that's open, and what the player does to its stalls.
+import widgets/dialog
 import widgets/toasts
 import ../rules/game { Game, Step }
 import ../rules/hints
 import ../rules/outings { Outing }
+import ./dragging
+import ./prizes
 import ./progress
 import ./service
 import ./sound
@@ -36,6 +39,7 @@ pub var hint_text: Text? = none
 pub fn open(wanted: Outing) {
   @outing = wanted
   @settled = progress.resume(wanted)
+  ask_for_hint.stop()
   tidy_up()
 }
 
@@ -105,8 +109,30 @@ pub fn slide(word: Str, step: Step) { change(it => it.slide(word, step)) }
 
 pub fn move_to_bare_stall(word: Str, step: Step) { change(it => it.move_to_bare_stall(word, step)) }
 
-pub fn give_hint() {
+pub action ask_for_hint() {
+  skip if running
+
   if service.is_running { return }
+  if prizes.card is some(card) and card.award() is none {
+    dragging.cancel()
+    is_agreed = await dialog.confirm(
+      if card.tries_left() == 1 {
+        "Use your last try for a hint?"
+      } else {
+        "Use a try for a hint?"
+      },
+      detail: "A hint uses a try, even if it only says that every stall is ready.",
+      accept: "Use a try",
+      decline: "No hint",
+      is_destructive: true,
+    )
+    if not is_agreed or not prizes.pay_for_hint() { return }
+  }
+
+  give_hint()
+}
+
+fn give_hint() {
   hint = hints.next(@settled) else {
     @hint_text = "Every stall is ready for the trains."
     return

@@ -26,6 +26,12 @@ pub fn pay_for_run(game: Game) -> Bool {
   save(it => it.count_run(number, game, today))
 }
 
+// Uses a try unless the result is decided, and returns whether the hint may be given.
+pub fn pay_for_hint() -> Bool {
+  :prize(number) = play.outing else return true
+  save(it => it.count_hint(number))
+}
+
 // A reload would give back a try that wasn't saved, so such a try isn't taken at all. The slot's
 // own `change` would go on showing it, which is why the slot is only read.
 fn save(count: fn(edit Record)) -> Bool {

@@ -1,5 +1,5 @@
 import test_tabs { BrowserTab, css, open_tab, role, wait }
-import ../helpers { Silence, award, fill, lay, run_trains, tries_left }
+import ../helpers { Silence, award, buy_hint, fill, lay, run_trains, tries_left }
 import ./speaker { Speaker }
 
 with test_tabs, Speaker = Silence {}
@@ -76,6 +76,78 @@ test "once the result is decided, any run is free and leaves it as it is" {
   expect stars(tab) == "3 of 3 stars"
 }
 
+test "a hint asks first, and uses a try even if it only says that every stall is ready" {
+  tab = open_tab("/?prize=43")
+  tab.press("h")
+  expect tab.is_visible("Use a try for a hint?")
+  if each(false, true) { tab.click("No hint") } else { tab.press("escape") }
+  expect tab.count(css(".word, .hint, dialog")) == 0 and tries_left(tab) == "3 tries left"
+
+  fill(tab, 43)
+  buy_hint(tab)
+  expect tab.texts(css(".hint")) == ["Every stall is ready for the trains."]
+  expect tries_left(tab) == "2 tries left"
+  run_trains(tab)
+  expect award(tab) == "Silver"
+}
+
+test "three hints give no rosette, and after them hints are free and can win three stars" {
+  tab = open_tab("/?prize=44")
+  for _ in 0..2 { buy_hint(tab) }
+  tab.click("Hint")
+  expect tab.is_visible("Use your last try for a hint?") and award(tab) == ""
+  tab.click("Use a try")
+  expect award(tab) == "No rosette"
+
+  for _ in 0..7 { tab.click("Hint") }
+  run_trains(tab)
+  expect stars(tab) == "3 of 3 stars"
+  for button in ["Clear", "Undo"] { tab.click(button) }
+  tab.reload()
+  expect award(tab) == "No rosette" and tab.texts(css(".tries li")) == ["Hint", "Hint", "Hint"]
+}
+
+test "a key that's held down doesn't agree to a hint" {
+  tab = open_tab("/?prize=43")
+  key = each("enter", "space", "h")
+  tab.focus("Hint")
+  tab.key_down(key)
+  for _ in 0..6 { tab.key_repeat(key) }
+  tab.key_up(key)
+  expect tries_left(tab) == "3 tries left"
+}
+
+test "going Back from the question takes no try and gives no hint, at either prize fair" {
+  tab = open_tab("/?prize=43")
+  tab.visit("/?prize=44")
+  tab.click("Hint")
+  tab.back()
+  expect tab.count(css(".word, .hint, dialog")) == 0 and tries_left(tab) == "3 tries left"
+  tab.forward()
+  expect tab.count(css(".word, .hint, dialog")) == 0 and tries_left(tab) == "3 tries left"
+}
+
+test "two tabs that both ask for the last try use it once" {
+  (first, second) = (open_tab("/?prize=44"), open_tab("/?prize=44"))
+  for tab in [first, second] { buy_hint(tab) }
+  for button in ["Hint", "Use a try"] {
+    for tab in [first, second] { tab.click(button) }
+  }
+
+  for tab in [first, second] {
+    expect award(tab) == "No rosette" and tries_left(tab) == "0 tries left"
+  }
+}
+
+test "a hint that's agreed to after another tab has won leaves the rosette as it is" {
+  (first, second) = (open_tab("/?prize=44"), open_tab("/?prize=44"))
+  first.click("Hint")
+  fill(second, 44)
+  run_trains(second)
+  first.click("Use a try")
+  expect award(first) == "Gold" and tries_left(first) == "2 tries left"
+}
+
 test "a tab that hasn't heard of another's tries can't give them back" {
   (tab, other) = (open_tab("/?prize=42"), open_tab("/?prize=42", browser: "other"))
   fill(other, 42)
@@ -98,6 +170,8 @@ test "a try that can't be saved isn't taken" {
   for _ in 0..2 { tab.click("Run the trains") }
   expect tab.is_visible("A try can't be saved on this device just now, so it wasn't taken.")
   expect not tab.is_visible("Skip to the end")
+  buy_hint(tab)
+  expect tab.count(css(".hint")) == 0
   expect tries_left(tab) == "3 tries left" and award(tab) == ""
   tab.set_storage_full(false)
   run_trains(tab)
