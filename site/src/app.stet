@@ -14,6 +14,7 @@ import ./scene/board { Board }
 import ./scene/geometry
 import ./scene/timetable { Timetable }
 import ./state/commands { Action, commands }
+import ./state/copier { BrowserCopier, Copier }
 import ./state/dragging
 import ./state/play
 import ./state/prizes
@@ -22,7 +23,7 @@ import ./state/service
 import ./state/sound
 import ./state/speaker { BrowserSpeaker, Speaker }
 
-with Speaker = BrowserSpeaker {}
+with Speaker = BrowserSpeaker {}, Copier = BrowserCopier {}
 
 // No hint ever takes a try without the player's say-so.
 claim before prizes.pay_for_hint() { dialog.confirm returned true }

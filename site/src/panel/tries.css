@@ -37,6 +37,10 @@ li {
 .square :global(svg) { stroke-width: 3.5; }
 .traded { background: var(--good); }
 
-p { display: flex; flex-wrap: wrap; align-items: baseline; gap: 0 8px; margin: 0; }
-.left { font: 700 0.95rem / 1.3 var(--font-heading); }
-.terms { color: var(--faint-ink); font-size: 0.85rem; }
+/* Its height is the same whatever it says, so the cart and the buttons stay where they are. */
+.standing { display: flex; align-items: center; gap: 8px; min-height: 40px; }
+.standing > :global(.rosette) { font-size: 32px; }
+
+p { display: grid; margin: 0; }
+strong { font: 700 1rem / 1.25 var(--font-heading); }
+.terms, .decided .left { color: var(--faint-ink); font: 400 0.85rem / 1.3 var(--font-sans); }

@@ -1,9 +1,11 @@
-// A prize fair's three tries: how the used ones went, and how many are left.
+// A prize fair's three tries: how the used ones went, how many are left, and the result.
 import icons { Icon }
 import ../rules/tries { Card, Terms, Try, try_count }
 import ../state/play
 import ../state/prizes
 import ../state/service
+import ./copy_result { CopyResult }
+import ./rosette { Rosette }
 
 table explanation(terms: Terms) -> Str {
   :needs_every_stall => "A run needs a word on every stall."
@@ -14,6 +16,7 @@ table explanation(terms: Terms) -> Str {
 pub view Tries(card: Card) {
   // A run counts at once, but how it went is left for the trains to show.
   known = service.card_at_start else card
+  award = known.award()
 
   <div class="tries">
     <ol aria-label="Your tries">
@@ -27,14 +30,17 @@ pub view Tries(card: Card) {
         }
       }
     </ol>
-    <p role="status">
-      <strong class="left">"{card.tries_left().with_noun("try", "tries")} left"</strong>
-      if known.award() is some(award) {
-        <strong class="award">{award.title}</strong>
-      } else if not service.is_running {
-        <span class="terms">{explanation(prizes.terms(play.game))}</span>
-      }
-    </p>
+    <div class="standing" class.decided={award is not none}>
+      if award is some(won) { <Rosette award={won}/> }
+      <p role="status">
+        if award is some(won) { <strong class="award">{won.title}</strong> }
+        <strong class="left">"{card.tries_left().with_noun("try", "tries")} left"</strong>
+        if award is none and not service.is_running {
+          <span class="terms">{explanation(prizes.terms(play.game))}</span>
+        }
+      </p>
+      if award is not none { <CopyResult key={play.outing.title()} card={card}/> }
+    </div>
   </div>
 }
 

@@ -27,7 +27,7 @@ pub fn fair_of(date: time.Date) -> Outing {
   :fair(date.year * 10_000 + date.month * 100 + date.day)
 }
 
-fn date_of_fair(number: Int) -> time.Date? {
+pub fn date_of_fair(number: Int) -> time.Date? {
   if number < 2000_00_00 { return none }
   time.Date.parse(
     "{number / 10_000}-{(number / 100 % 100).zero_pad(2)}-{(number % 100).zero_pad(2)}"

@@ -1,4 +1,5 @@
 // The address says which market is open, so Back works and a fair can be shared.
+import browser
 import router
 import time
 import ../rules/outings { Outing }
@@ -33,6 +34,11 @@ task follow_address {
   dragging.cancel()
   service.forget()
   play.open(wanted)
+}
+
+// The address to give a friend, without anything else that this one came with.
+pub fn full_address(outing: Outing) -> Text {
+  "{window.location.origin}{window.location.pathname}{outing.href()}"
 }
 
 pub fn go_to_any_fair() {
