@@ -23,9 +23,9 @@ pub fn Outing.href(self) -> Href {
 }
 
 // A date's fair is numbered by its digits, as in 20270109.
-pub fn fair_of(date: time.Date) -> Outing {
-  :fair(date.year * 10_000 + date.month * 100 + date.day)
-}
+pub fn number_of(date: time.Date) -> Int { date.year * 10_000 + date.month * 100 + date.day }
+
+pub fn fair_of(date: time.Date) -> Outing { :fair(number_of(date)) }
 
 pub fn date_of_fair(number: Int) -> time.Date? {
   if number < 2000_00_00 { return none }

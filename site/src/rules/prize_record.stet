@@ -1,7 +1,8 @@
-// A player's tries at every prize fair.
+// A player's tries at every prize fair, and the streak that they make.
 import json { Json }
 import time
 import ./game { Game }
+import ./outings { number_of }
 import ./tries { Card, takes_nothing_back }
 
 pub type Record { cards: Map<Int, Card> = Map() }
@@ -25,4 +26,21 @@ pub fn Record.count_hint(edit self, number: Int) {
   claim every other: Int { other == number or @card(other) == old @card(other) }
 
   @cards.get_or_insert(number, Card()).count_hint()
+}
+
+// Whether the date that's `days` before today has a rosette that was won in time.
+fn Record.counts(self, today: time.Date, days: Int) -> Bool {
+  today.plus_days(-days) is some(date) and @card(number_of(date)).is_won_by(date)
+}
+
+pub fn Record.streak(self, today: time.Date) -> Int {
+  // The row ends today, or yesterday while today's result is undecided.
+  spec latest = if @card(number_of(today)).award() is none { 1 } else { 0 }
+  claim result >= 0 and every days in latest..latest + result { @counts(today, days) }
+  claim not @counts(today, latest + result)
+
+  from = if @card(number_of(today)).award() is none { 1 } else { 0 }
+  var length = 0
+  while @counts(today, from + length) { length += 1 }
+  length
 }

@@ -68,6 +68,13 @@ pub fn Card.award(self) -> Award? {
   }
 }
 
+// Whether there's a rosette that was won on or before this date.
+pub fn Card.is_won_by(self, date: time.Date) -> Bool {
+  claim result == any used in @tries { used.is_win() and used is :run(run) and run.date <= date }
+
+  @tries.last() is some(last) and last.is_win() and last is :run(run) and run.date <= date
+}
+
 pub fn Card.terms(self, game: Game) -> Terms {
   spec is_full = every laid in game.rows { laid is not none }
   spec is_new = every used in @tries {
