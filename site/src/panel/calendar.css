@@ -37,7 +37,8 @@ h3 { margin: 16px 0 8px; font-size: 1.05rem; }
 }
 
 .foot :global(.stars) { font-size: 1rem; }
-.detail { display: flex; gap: 2px; }
+.detail { display: flex; align-items: center; gap: 2px; }
+.detail :global(.rosette) { margin-right: 3px; font-size: 20px; }
 
 .width {
   width: 17px;
@@ -48,4 +49,14 @@ h3 { margin: 16px 0 8px; font-size: 1.05rem; }
   font-weight: 700;
   line-height: 17px;
   text-align: center;
+}
+
+.prize-fairs { display: grid; grid-template-columns: 2fr 3fr; align-items: start; gap: 12px 20px; }
+
+.streak { grid-column: 1 / -1; display: grid; margin: 0; color: var(--ink); }
+.streak strong { font: 700 1.15rem var(--font-heading); }
+.streak small { color: var(--faint-ink); font-size: 0.8rem; }
+
+@media (width < 640px) {
+  .prize-fairs { grid-template-columns: minmax(0, 1fr); }
 }

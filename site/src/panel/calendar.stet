@@ -1,15 +1,18 @@
 // The dialog for choosing a market.
 import icons { Icon }
+import time
 import widgets/dialog
 import ../rules/days { days }
 import ../rules/outings { Outing }
 import ../state/play
+import ../state/prizes
 import ../state/progress
 import ../state/travel
+import ./prize_calendar { Mark, PrizeCalendar }
 import ./stars { StarRow }
 
 pub view Calendar(on.close) {
-  var today = travel.todays_fair()
+  var today = travel.today()
 
   <dialog.Dialog class="calendar" aria-label="Markets" on.close={on.close()}>
     <header>
@@ -29,32 +32,62 @@ pub view Calendar(on.close) {
     </div>
     <h3>"Fairs"</h3>
     <div class="tickets fairs">
-      <Ticket outing={@today} caption="Today's fair" on.click={on.close()}>
+      <Ticket outing={outings.fair_of(@today)} caption="Today's fair" on.click={on.close()}>
         "A new one every day"
       </Ticket>
-      <button
-        class="plain ticket"
-        aria-label="Travelling fair"
+      <Surprise
+        caption="Travelling fair"
         on.click={
           travel.go_to_any_fair()
           on.close()
         }
-      >
-        <small>"Travelling fair"</small>
-        <strong>"Surprise me"</strong>
-        <span class="foot">"There's always another"</span>
-      </button>
+      />
     </div>
+    <PrizeFairs today={@today} on.open={on.close()}/>
   </dialog.Dialog>
+}
+
+view PrizeFairs(today: time.Date, on.open) {
+  number = outings.number_of(today)
+
+  <h3>"Prize fairs"</h3>
+  <div class="prize-fairs">
+    <div class="tickets">
+      <Ticket outing={:prize(number)} caption="Today's prize fair" on.click={on.open()}>
+        <Mark number={number}/>{prizes.standing(number)}
+      </Ticket>
+      <Surprise
+        caption="Surprise prize fair"
+        on.click={
+          travel.go_to_any_prize_fair()
+          on.open()
+        }
+      />
+      <p class="streak">
+        <strong>"Streak: {prizes.streak(today)}"</strong>
+        <small>"Dates in a row with a rosette that was won by the end of that day."</small>
+      </p>
+    </div>
+    <PrizeCalendar today={today} on.open={on.open()}/>
+  </div>
+}
+
+view Surprise(caption: Str, ...button) {
+  <button class="plain ticket" aria-label={caption} ...>
+    <small>{caption}</small>
+    <strong>"Surprise me"</strong>
+    <span class="foot">"There's always another"</span>
+  </button>
 }
 
 view Ticket(outing: Outing, caption: Str, children: view(), ...a) {
   best = progress.best(outing)
+  standing = if outing is :prize(number) { ", {prizes.standing(number)}" } else { "" }
 
   <a
     class="ticket"
     href={outing.href()}
-    aria-label="{caption}: {outing.title()}, {best} of 3 stars"
+    aria-label="{caption}: {outing.title()}{standing}, {best} of 3 stars"
     aria-current={if outing == play.outing { "page" } else { none }}
     ...
   >

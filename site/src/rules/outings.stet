@@ -27,8 +27,11 @@ pub fn number_of(date: time.Date) -> Int { date.year * 10_000 + date.month * 100
 
 pub fn fair_of(date: time.Date) -> Outing { :fair(number_of(date)) }
 
+// A smaller number than this year's first date isn't read as a date.
+pub const first_year = 2000
+
 pub fn date_of_fair(number: Int) -> time.Date? {
-  if number < 2000_00_00 { return none }
+  if number < first_year * 10_000 { return none }
   time.Date.parse(
     "{number / 10_000}-{(number / 100 % 100).zero_pad(2)}-{(number % 100).zero_pad(2)}"
   )
@@ -39,7 +42,9 @@ const months: List<Text> = [
   "November", "December",
 ]
 
-pub fn date_name(date: time.Date) -> Text { "{date.day} {months[date.month - 1]} {date.year}" }
+pub fn month_name(month: time.YearMonth) -> Text { "{months[month.month - 1]} {month.year}" }
+
+pub fn date_name(date: time.Date) -> Text { "{date.day} {month_name(date.year_month())}" }
 
 pub fn Outing.label(self) -> Text {
   match self {

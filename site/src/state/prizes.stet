@@ -2,11 +2,13 @@
 // no move in another tab can overwrite one.
 import json
 import storage
+import time
 import widgets/toasts
 import ../rules/game { Game }
 import ../rules/prize_record { Record }
-import ../rules/tries { Card, Terms }
+import ../rules/tries { Award, Card, Terms }
 import ./play
+import ./progress
 import ./travel
 
 const key = "railway-market-prizes"
@@ -15,6 +17,18 @@ live saved = storage.slot(key, Record())
 
 // This is none unless a prize fair is open.
 pub live card: Card? = if play.outing is :prize(number) { @saved.value.card(number) } else { none }
+
+pub fn award_at(number: Int) -> Award? { @saved.value.card(number).award() }
+
+pub fn is_begun(number: Int) -> Bool {
+  not @saved.value.card(number).tries.is_empty() or progress.has_been_played(:prize(number))
+}
+
+pub fn standing(number: Int) -> Text {
+  award_at(number)?.title else if is_begun(number) { "Begun" } else { "Not begun" }
+}
+
+pub fn streak(today: time.Date) -> Int { @saved.value.streak(today) }
 
 pub fn terms(game: Game) -> Terms { @card?.terms(game) else :free }
 

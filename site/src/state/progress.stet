@@ -28,6 +28,8 @@ fn key_of(outing: Outing) -> Text {
 
 pub fn best(outing: Outing) -> Stars { @saved.value.markets.get(key_of(outing))?.best else 0 }
 
+pub fn has_been_played(outing: Outing) -> Bool { @saved.value.markets.has(key_of(outing)) }
+
 pub fn first_unfinished_day() -> Outing? {
   for number in 1..=days.size {
     if best(:day(number)) < 3 { return :day(number) }

@@ -12,15 +12,13 @@ const fair_count = 99_999
 
 pub fn today() -> time.Date { time.date(Clock.now() + 1m * Window.utc_offset_minutes()) }
 
-pub fn todays_fair() -> Outing { outings.fair_of(today()) }
-
 fn named_in_address() -> Outing? {
   Outing.from_query(router.query("day"), router.query("fair"), router.query("prize"))
 }
 
 // An address that names no market leads to where the player left off.
 pub fn destination() -> Outing {
-  named_in_address() else progress.first_unfinished_day() else todays_fair()
+  named_in_address() else progress.first_unfinished_day() else outings.fair_of(today())
 }
 
 task follow_address {
@@ -41,6 +39,8 @@ pub fn full_address(outing: Outing) -> Text {
   "{window.location.origin}{window.location.pathname}{outing.href()}"
 }
 
-pub fn go_to_any_fair() {
-  router.push(Outing.fair(1 + Random.below(fair_count)).href())
-}
+fn any_number() -> Int { 1 + Random.below(fair_count) }
+
+pub fn go_to_any_fair() { router.push(Outing.fair(any_number()).href()) }
+
+pub fn go_to_any_prize_fair() { router.push(Outing.prize(any_number()).href()) }
