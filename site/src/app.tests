@@ -89,6 +89,15 @@ test "the help shows what becomes of PLANET" {
   expect tab.count(css("dialog")) == 0
 }
 
+test "the help explains prize fairs" {
+  tab = open_tab("/")
+  tab.press("?")
+  expect tab.is_visible("Prize fairs")
+  for topic in ["three tries", "A hint uses one", "Bronze on the third", "streak"] {
+    expect tab.has_text(css("dialog"), topic)
+  }
+}
+
 test "the keys for a hint and for the trains wait until they make sense" {
   tab = open_tab("/?day=3")
   tab.press("r")

@@ -35,9 +35,11 @@ pub view Help(on.close) {
         "Half of the coins earn one star, three quarters earn two, and all of them earn three."
       </li>
       <li>
-        "There's always a way to keep every stall trading, and you can try as often as you like."
+        "There's always a way to keep every stall trading. "
+        "Except at a prize fair, you can try as often as you like."
       </li>
     </ul>
+    <PrizeRules/>
     <h3>"Without dragging"</h3>
     <p>
       "Click a word and then a stall, and slide it by the arrows at its ends. "
@@ -45,6 +47,26 @@ pub view Help(on.close) {
     </p>
     <shortcuts.Sheet commands={commands}/>
   </dialog.Dialog>
+}
+
+view PrizeRules() {
+  <h3>"Prize fairs"</h3>
+  <ul>
+    <li>
+      "A prize fair has nine words, and only one way to share five of them among its stalls. "
+      "Markets has one for every date."
+    </li>
+    <li>
+      "You have three tries. A run needs a word on every stall, and uses a try as soon as the "
+      "trains start. A hint uses one too. Moving words is free, and so is repeating an earlier run."
+    </li>
+    <li>
+      "Keep every stall trading all day to win a rosette: Gold on the first try, Silver on the "
+      "second or Bronze on the third. Once that's decided, runs and hints are free, and you can "
+      "copy your result."
+    </li>
+    <li>"Win each date's rosette by the end of that day to keep your streak going."</li>
+  </ul>
 }
 
 view Example(start: Column, train: Train) {
