@@ -21,6 +21,10 @@ body { background: var(--green); }
 /* On a phone, this keeps a stall that gets the focus from hiding behind the cart. */
 html { scroll-padding-bottom: 240px; }
 
+@media (width < 900px) {
+  html:has(.tries) { scroll-padding-bottom: 420px; }
+}
+
 .train-milk { --train: #2a72b8; }
 .train-local { --train: #2b7f49; }
 .train-timber { --train: #bd5a14; }
@@ -38,3 +42,4 @@ html { scroll-padding-bottom: 240px; }
 dialog { background: var(--paper); color: var(--ink); }
 dialog > header { display: flex; align-items: center; justify-content: space-between; }
 dialog h2 { margin: 0; font: 700 1.4rem var(--font-heading); }
+dialog.confirm h2 { margin-bottom: 16px; }

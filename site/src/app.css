@@ -81,6 +81,8 @@ main {
   color: var(--ink);
 }
 
+.dock:has(:global(.tries)) { gap: 10px; }
+
 .caption { margin: 0; color: var(--faint-ink); font-size: 0.9rem; }
 
 @media (width < 900px) {

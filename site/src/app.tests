@@ -122,7 +122,7 @@ test "the busiest day fits a small phone and a small laptop" {
 
 test "clicking at random breaks nothing" {
   set_time_limit(120s)
-  tab = open_tab(each("/", "/?day=12", "/?fair=5"))
+  tab = open_tab(each("/", "/?day=12", "/?fair=5", "/?prize=42"))
   tab.set_frame_rate(4)
   tab.run_random_steps(50)
 }

@@ -34,6 +34,10 @@
   cursor: pointer;
 }
 
+/* A prize fair's nine words have to share the dock with its tries. */
+.crowded { gap: 6px; }
+.crowded .tag { padding: 8px 5px 11px; font-size: 0.8rem; letter-spacing: 0.02em; }
+
 @media (width < 900px) {
   .cart { justify-content: center; gap: 8px 6px; }
   .tag { padding: 8px 6px 11px; font-size: 0.8rem; letter-spacing: 0.02em; }
