@@ -25,9 +25,6 @@ import ./state/speaker { BrowserSpeaker, Speaker }
 
 with Speaker = BrowserSpeaker {}, Copier = BrowserCopier {}
 
-// No hint ever takes a try without the player's say-so.
-claim before prizes.pay_for_hint() { dialog.confirm returned true }
-
 type Sheet = markets | help
 
 var sheet: Sheet? = none

@@ -49,7 +49,10 @@ pub fn place(tab: BrowserTab, placement: Placement, stall: Int) {
 pub fn arrangement(fair: Market, wrong: [Int]) -> List<Placement> {
   spares = fair.cart.filter(word => not fair.answers.any(answer => answer.word == word))
   var laid = copy fair.answers
-  for i, stall in wrong { laid[stall - 1] = fair.stalls[stall - 1].placements(spares[i])[0] }
+  for i, stall in wrong {
+    laid[stall - 1] = fair.stalls[stall - 1].placements(spares[i])[0]
+  }
+
   laid
 }
 

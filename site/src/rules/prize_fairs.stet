@@ -25,15 +25,20 @@ const words_a_draw = 200
 // At least one draw in twenty is taken, so it's most unlikely that any number needs this many.
 const most_draws = 1000
 
-// The build makes this, so there's always a prize fair to fall back on.
-const standby: PrizeMarket = search(0) else panic("prize fair 0 wasn't found")
+// The build makes prize fair 0, so there's always that one to fall back on.
+const has_standby: Bool = search(0) is not none
+claim has_standby
 
 pub fn market(number: Int) -> Market {
   claim is_prizeworthy(result)
   claim terminates
+  claim never panics except [no_standby]
 
-  (search(number) else standby).market
+  (search(number) else search(0) else no_standby()).market
 }
+
+// `has_standby` rules this out.
+fn no_standby() -> never { panic("prize fair 0 wasn't found") }
 
 fn search(number: Int) -> PrizeMarket? {
   // The fair with this number is drawn from stream 0.
@@ -47,6 +52,8 @@ fn search(number: Int) -> PrizeMarket? {
 }
 
 fn draw(trains: List<Train>, edit rng: Rng) -> PrizeMarket? {
+  require trains.size > 0
+
   var stalls = List<Stall>()
   for crossing in track.crossings(fairs.winding_rails(edit rng)) {
     stall = narrow_stall(crossing, edit rng)
@@ -68,6 +75,8 @@ fn draw(trains: List<Train>, edit rng: Rng) -> PrizeMarket? {
 // A stall has room for any word, with two awnings on each side of the rails, and little more. It's
 // the lack of room that keeps one stall's word from lasting on the next.
 fn narrow_stall(crossing: Crossing, edit rng: Rng) -> Stall {
+  require 2 <= crossing.rails < column_count - 2
+
   width = between(edit rng, longest_word, longest_word + 1)
   leftmost = max(0, crossing.rails + 3 - width)
   first = between(edit rng, leftmost, min(crossing.rails - 2, column_count - width))
@@ -86,6 +95,8 @@ data Choice { answer: Placement, elsewhere: List<Int> }
 
 // Gives each word in turn to the first bare stall that it suits.
 fn find_answers(stalls: [Stall], trains: [Train], stock: [Word]) -> List<Placement>? {
+  require trains.size > 0
+
   var chosen: List<Choice?> = List.filled(stalls.size, none), has_giveaway = false
   for word in stock {
     for row, stall in stalls {
@@ -108,6 +119,8 @@ fn find_answers(stalls: [Stall], trains: [Train], stock: [Word]) -> List<Placeme
 
 // Too few words keep both of their ends all day, so it's only asked of the first train.
 fn good_fold(stall: Stall, word: Word, trains: [Train]) -> Placement? {
+  require trains.size > 0
+
   stall.placements(word).first_where(placement => {
     fairs.folds_neatly(stall, placement, trains[0]) and is_everyday(stall, placement, trains)
   })

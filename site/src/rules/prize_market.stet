@@ -1,7 +1,7 @@
 // What makes a market hard enough for a prize fair.
 import ./finishes { is_finish }
 import ./folding { Placement, Train, Word }
-import ./market { Market, Stall, can_last }
+import ./market { Market, Stall }
 import ./words
 
 pub const cart_size = 9
@@ -16,31 +16,43 @@ pub spec fn has_one_solution(market: Market) -> Bool {
 }
 
 spec fn would_last_elsewhere(market: Market, row: Int) -> Bool {
-  any other, stall in market.stalls {
-    other != row and can_last(market.answers[row].word, [stall], market.trains)
+  0 <= row < market.stalls.size and any other, stall in market.stalls {
+    other != row and any placement in stall.placements(market.answers[row].word) {
+      stall.survives_all(placement, market.trains)
+    }
   }
 }
 
 spec fn tempts_somewhere(market: Market, word: Word) -> Bool {
-  any stall in market.stalls { can_last(word, [stall], market.trains[..1]) }
+  any stall in market.stalls {
+    any placement in stall.placements(word) { stall.survives(placement, market.trains[0]) }
+  }
 }
 
-pub spec fn is_prizeworthy(market: Market) -> Bool {
+spec fn needs_no_rare_fold(market: Market) -> Bool {
+  every row, stall in market.stalls {
+    every train in market.trains { words.is_everyday(stall.reading(market.answers[row], train)) }
+  }
+}
+
+spec fn takes_thought(market: Market) -> Bool {
   rows = range_list(0, market.stalls.size)
-  market.stalls.size == 5
-    and market.trains.size >= 2
-    and market.cart.size == 9
-    and market.cart.all_distinct(word => word)
-    and has_one_solution(market)
-    and (every row, stall in market.stalls {
-      every train in market.trains { words.is_everyday(stall.reading(market.answers[row], train)) }
-    })
-    and rows.count(row => would_last_elsewhere(market, row)) >= 2
+  rows.count(row => would_last_elsewhere(market, row)) >= 2
     and rows.count(row => is_giveaway(market.stalls[row], market.answers[row].word, market.trains))
       <= 1
     and every word in market.cart {
       market.answers.any(answer => answer.word == word) or tempts_somewhere(market, word)
     }
+}
+
+pub spec fn is_prizeworthy(market: Market) -> Bool {
+  market.stalls.size == 5
+    and market.trains.size >= 2
+    and market.cart.size == 9
+    and market.cart.all_distinct(word => word)
+    and has_one_solution(market)
+    and needs_no_rare_fold(market)
+    and takes_thought(market)
 }
 
 pub type PrizeMarket { pub readonly market: Market }
@@ -62,34 +74,45 @@ fn has_right_size(market: Market) -> Bool {
   market.stalls.size == 5
     and market.trains.size >= 2
     and market.cart.size == cart_size
-    and Set.of(market.cart).size == cart_size
+    and every i, word in market.cart { not market.cart[..i].has(word) }
 }
 
 // Whether the answers are the only way to share out the words, and need no rare fold.
 fn is_fair_to_the_player(market: Market) -> Bool {
+  claim result == (has_one_solution(market) and needs_no_rare_fold(market))
+
   for row, stall in market.stalls {
     if not is_everyday(stall, market.answers[row], market.trains) { return false }
   }
 
-  for finish in finishes.all(market) {
-    for row, placement in finish {
-      if placement.word != market.answers[row].word { return false }
-    }
-  }
+  finishes.all(market).all(finish => uses_answers(market, finish))
+}
 
-  true
+fn uses_answers(market: Market, finish: [Placement]) -> Bool {
+  require finish.size == market.answers.size
+
+  every row, placement in finish { placement.word == market.answers[row].word }
 }
 
 fn is_hard(market: Market) -> Bool {
+  claim result == takes_thought(market)
+
   var shared = 0, giveaways = 0
-  for row, answer in market.answers {
+  for row in 0..market.stalls.size {
     if lasts_elsewhere(market, row) { shared += 1 }
-    if is_giveaway(market.stalls[row], answer.word, market.trains) { giveaways += 1 }
+    if is_giveaway(market.stalls[row], market.answers[row].word, market.trains) { giveaways += 1 }
   }
 
   shared >= 2 and giveaways <= 1 and market.cart.all(word => {
-    market.answers.any(answer => answer.word == word)
-      or market.stalls.any(stall => lasts_on(stall, word, market.trains[..1]))
+    market.answers.any(answer => answer.word == word) or gets_past_first_train(market, word)
+  })
+}
+
+fn gets_past_first_train(market: Market, word: Word) -> Bool {
+  claim result == tempts_somewhere(market, word)
+
+  market.stalls.any(stall => {
+    stall.placements(word).any(placement => stall.survives(placement, market.trains[0]))
   })
 }
 
@@ -105,8 +128,6 @@ fn lasts_elsewhere(market: Market, row: Int) -> Bool {
 }
 
 pub fn lasts_on(stall: Stall, word: Word, trains: [Train]) -> Bool {
-  claim result == can_last(word, [stall], trains)
-
   stall.placements(word).any(placement => stall.survives_all(placement, trains))
 }
 

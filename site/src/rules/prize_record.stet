@@ -17,12 +17,16 @@ pub fn Record.new() -> Record { Record {} }
 pub fn Record.card(self, number: Int) -> Card { @cards.get(number) else Card() }
 
 pub fn Record.count_run(edit self, number: Int, game: Game, today: time.Date) {
+  spec was = old @card(number)
+  claim @card(number).tries.size == was.tries.size + if was.terms(game) == :one_try { 1 } else { 0 }
   claim every other: Int { other == number or @card(other) == old @card(other) }
 
   @cards.get_or_insert(number, Card()).count_run(game, today)
 }
 
 pub fn Record.count_hint(edit self, number: Int) {
+  spec was = old @card(number)
+  claim @card(number).tries.size == was.tries.size + if was.award() is none { 1 } else { 0 }
   claim every other: Int { other == number or @card(other) == old @card(other) }
 
   @cards.get_or_insert(number, Card()).count_hint()
