@@ -1,5 +1,6 @@
+import random { Rng }
 import test_tabs { BrowserTab, css, open_tab, role, wait }
-import ../helpers { Silence, award, buy_hint, fill, lay, run_trains, tries_left }
+import ../helpers { Silence, award, buy_hint, fill, lay, readings, run_trains, tries_left }
 import ./speaker { Speaker }
 
 with test_tabs, Speaker = Silence {}
@@ -216,4 +217,82 @@ test "BARM still shuts its stall in fair 684" {
   for _ in 0..3 { tab.press("left") }
   run_trains(tab)
   expect tab.texts(css("td.train-local .shuts .reading")) == ["BARM"]
+}
+
+type Deed =
+  | arrange
+  | run
+  | run_and_reload
+  | run_and_leave
+  | hint
+  | decline
+  | clear_and_undo
+  | reload
+
+// The ticket's rules, on what the page shows. A try is what the timetable read, or none for a hint.
+data Model { used: List<List<Text>?> = [], result: Text = "" }
+
+fn Model.use(edit self, shown: List<Text>?, is_win: Bool) {
+  if @result != "" or (shown is not none and @used.has(shown)) { return }
+  @used.push(shown)
+  if is_win {
+    @result = ["Gold", "Silver", "Bronze"][@used.size - 1]
+  } else if @used.size == 3 {
+    @result = "No rosette"
+  }
+}
+
+fn start_trains(tab: BrowserTab, edit model: Model) {
+  answers = "SEWING SWING WING FORGE FORE FOR TRACE RACE ACE CODED COED COD DOLING DOING DING"
+  shown = readings(tab)
+  is_full = shown.size == 15
+  tab.press("r")
+  expect tab.is_visible("Skip to the end") == (is_full or (model.result != "" and shown.size > 0))
+  if is_full { model.use(shown, shown.join(" ") == answers) }
+}
+
+fn carry_out(tab: BrowserTab, deed: Deed, edit model: Model, edit rng: Rng) {
+  match deed {
+    :arrange => {
+      if tab.is_enabled("Clear") { tab.click("Clear") }
+      fill(tab, 42, wrong: if rng.chance(0.3) { [] } else { [1 + rng.below(2)] })
+    }
+    :run => {
+      start_trains(tab, edit model)
+      tab.press("r")
+    }
+    :run_and_reload => {
+      start_trains(tab, edit model)
+      tab.reload()
+    }
+    :run_and_leave => {
+      start_trains(tab, edit model)
+      tab.visit("/?day=1")
+      tab.back()
+    }
+    :hint => {
+      if model.result == "" { buy_hint(tab) } else { tab.click("Hint") }
+      model.use(none, false)
+    }
+    :decline => if model.result == "" {
+      for button in ["Hint", "No hint"] { tab.click(button) }
+    }
+    :clear_and_undo => if tab.is_enabled("Clear") {
+      for button in ["Clear", "Undo"] { tab.click(button) }
+    }
+    :reload => tab.reload()
+  }
+}
+
+test "any play in two tabs uses the tries and gets the result that the rules give" {
+  set_time_limit(120s)
+  var rng = random.new(each(0..8)), model = Model {}
+  tabs = [open_tab("/?prize=42"), open_tab("/?prize=42")]
+  for turn in 0..18 {
+    deed = if turn % 6 == 1 { Deed.arrange } else { Deed.all[rng.below(Deed.all.size)] }
+    carry_out(tabs[rng.below(2)], deed, edit model, edit rng)
+    for tab in tabs {
+      expect tries_left(tab).starts_with("{3 - model.used.size} ") and award(tab) == model.result
+    }
+  }
 }
