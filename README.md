@@ -2,7 +2,7 @@
 
 A word puzzle. Market stalls spread across a winding railway, with a row of lettered awnings for each. When a train comes, the letters within its width fold away and the two ends are read together, so PLANET might become PLANT, PLAT or PET. Stalls that are still words keep trading, and wider trains come later in the day.
 
-Drag a word from the cart onto each stall, slide it to choose which letters hang over the rails, and run the trains. The timetable shows what each train will leave, but whether that's a word is for you to judge until the train arrives. You can also play by clicks, taps or keys alone, as "How to play" explains. There are twelve hand-made days, a fair for each date, and any number of other fairs, which can be shared by their address. Your words and stars are kept in the browser.
+Drag a word from the cart onto each stall, slide it to choose which letters hang over the rails, and run the trains. The timetable shows what each train will leave, but whether that's a word is for you to judge until the train arrives. You can also play by clicks, taps or keys alone, as "How to play" explains. There are twelve hand-made days, a fair for each date, and any number of other fairs, which can be shared by their address. Prize fairs are harder, and give you three tries to win a rosette. Your words, stars and rosettes are kept in the browser.
 
 It's written in Stet, whose pages are experimental. It has only been tried in Chromium.
 
@@ -22,7 +22,7 @@ The word lists stay as they are, for prize fairs too, because a number has to go
 - A dragged word is only shown where it would land. Nothing is changed or saved until it's dropped.
 - A market that's open in several tabs has the same words in each. A tab whose trains are running catches up when they've gone.
 - The site's own address leads to the first day that isn't won, or else to today's fair. The address then changes to name that market, so Back and a reload keep it, and so does a bookmark.
-- The dictionary holds only the 721 words that can be on a cart, and about 1,800 that their folds spell. They were picked by hand, with the help of Vim's English spelling list. It takes many rare words, and no abbreviations on purpose, but it may lack one that you know. Changing a word list changes the fairs that people have shared and won, so a test fails if one does change.
+- The dictionary holds only the 721 words that can be on a cart, and about 1,800 that their folds spell. They were picked by hand, with the help of Vim's English spelling list. It takes many rare words, and no abbreviations on purpose, but it may lack one that you know. Changing a word list changes the fairs and prize fairs that people have shared and won, so a test fails if one does change.
 
 ## Prize fairs
 `?prize=N` opens prize fair N, for any number that a fair takes, and dates are numbered as they are for fairs. These must always hold:
@@ -42,6 +42,7 @@ Where the ticket is silent:
 - A try that the browser can't save isn't taken, since a reload would give it back. The trains stay put or the hint is withheld, and the page says why.
 - The tab that's running the trains counts the try at once, but only shows how it went when they've gone. Stars still come at the end of a run, so leaving early keeps a rosette and earns no stars.
 - A rosette is won on the date when its trains start.
+- An address that names a day or a fair as well as a prize fair opens the day or the fair, as it always did.
 - A prize fair has been begun once a word has been laid or a try used.
 - The calendar goes back to January 2000, since an earlier number isn't read as a date. It shows later months too, for dates that were opened by their address.
 
@@ -87,27 +88,38 @@ These are proved of the code in site/src/rules, for every call that returns.
 - A hint that lays a word leaves its fold to be found, unless the word lasts wherever it's slid.
 - A hint is marked as taking a right stall's word exactly when it does, and with that stall.
 
+**Prize fairs**
+- A prize fair has five stalls, nine different words and at least two trains. Every way to finish it gives each stall the same word, and its answers fold to everyday words. At least two answers would last on another stall, at most one is right when it's laid with its middle over the rails, and each spare gets past the first train somewhere. This is checked whenever one is made, and the proof is that a market gets past that check exactly when it's so.
+- Making a prize fair always ends, and gives one that has got past that check. A number whose 1,000 draws all failed would be given prize fair 0, which the build works out by making it. No number is known to need that.
+- There are never more than three tries, and none after a win. Counting a run or a hint never gives back or rewrites a try, changes a decided result, or touches another prize fair's tries.
+- Until the result is decided, a hint uses a try, and a run uses one exactly when every stall has a word and no earlier run had that arrangement. Such a run notes which stalls trade all day, and wins a rosette exactly when they all do.
+- The result is Gold, Silver or Bronze exactly when the first, second or third try won, and "No rosette" exactly when three didn't.
+- The streak is the whole row of dates whose rosettes were won on or before them, and ends today, or yesterday while today is undecided. Finding a date's prize fair by its number is only tested.
+
 It's also proved, in site/src/scene/journey.stet, that a row counts as folded whenever any of a train's length is level with it. A train starts before it has folded or reached any stall, and doesn't count as gone until it has reached them all and they're open again. And the compiler checks that moving a dragged word saves nothing.
 
 The proofs stop at those functions, and take the dictionary as it's given. These are only tested:
-- That a number goes on giving the same fair. The tests hold fingerprints of 334 fairs and of the word lists, and see that the browser makes the same fairs as the rules' own tests.
+- That a number goes on giving the same fair or prize fair. The tests hold fingerprints of 334 fairs, 233 prize fairs and the word lists, and see that the browser makes the same fairs as the rules' own tests.
+- That each number gets a prize fair of its own. The tests try every word at every place in those from 0 to 1,000, those of 2027 and the largest, and count the answers of the first 30. Each of them opened in under 0.2 seconds when timed by hand in Chromium.
+- That the page counts and saves a try before it runs the trains or gives a hint, that it asks before a hint, and that tabs share their tries. A browser has no lock on its storage, so of two tries that are taken in different tabs within a few milliseconds, one could be lost.
+- What "Copy result" copies, what the calendar shows and opens, and that today's date is the player's own.
 - That the dictionary is read from the word lists, and a day's stalls from its map.
 - All that the page draws, including the timetable that's shown in advance, the awnings folding and coming back in order, the coins that are counted while a train runs, and what a hint says.
 - That each click, key and drag makes the right move. So are Undo, saving, keeping tabs in step, which market opens, and that nothing can be moved while a train is running.
 - That a whole run of hints undoes no more right stalls than it must, prefers everyday words, and leads a freshly opened market to its own answers.
-- That a day's spare words are no use, and that each word of a day or a fair fits on every stall.
+- That a day's spare words are no use, and that each word of a day, a fair or a prize fair fits on every stall.
 
 No test checks that the word lists are good English.
 
 ## The code
 | In site/src | What it has |
 |-|-|
-| rules/ | Folding, markets, moves, takings, finishes, hints, the days, the fairs and the word lists. It has no vars or views |
+| rules/ | Folding, markets, moves, takings, finishes, hints, the days, the fairs, the prize fairs with their tries and streak, and the word lists. It has no vars or views |
 | rules/proofs/ | Why every number makes a fair, and why two hints a stall are enough. The page runs none of it |
-| state/ | The open market, dragging, the running trains, the address, saving and sound |
+| state/ | The open market, dragging, the running trains, the address, saving, paying for tries, and sound |
 | scene/ | The picture of the market, and the timetable beside it |
-| panel/ | The cart, the buttons, the result and the dialogs |
+| panel/ | The cart, the buttons, the result, the tries and the dialogs |
 
 The page uses Stet's look, icons, dialog, toasts and shortcuts. It leaves two parts that might seem to fit:
-- extra/data_table, because the timetable's rows have to line up with the stalls in the picture, and mustn't be sorted, filtered or paged.
+- extra/data_table, because the timetable's rows have to line up with the stalls in the picture, and mustn't be sorted, filtered or paged. The calendar is a grid of links, with no records to sort or filter.
 - extra/sortable, because a word is dropped at a column of a stall, and not at a place in a list.
