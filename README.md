@@ -89,7 +89,7 @@ These are proved of the code in site/src/rules, for every call that returns.
 - A hint is marked as taking a right stall's word exactly when it does, and with that stall.
 
 **Prize fairs**
-- A prize fair has five stalls, nine different words and at least two trains. Every way to finish it gives each stall the same word, and its answers fold to everyday words. At least two answers would last on another stall, at most one is right when it's laid with its middle over the rails, and each spare gets past the first train somewhere. This is checked whenever one is made, and the proof is that a market gets past that check exactly when it's so.
+- A prize fair has five stalls, nine different words and at least two trains. Every way to finish it gives each stall the same word, and its answers fold to everyday words. At least two answers would last on another stall, at most one is right when it's laid with its middle over the rails, and each spare gets past the first train somewhere. This is checked whenever one is made, and the proof is that a market gets past that check exactly when it's so. That the check lays an answer just where a click would is only tested.
 - Making a prize fair always ends, and gives one that has got past that check. A number whose 1,000 draws all failed would be given prize fair 0, which the build works out by making it. No number is known to need that.
 - There are never more than three tries, and none after a win. Counting a run or a hint never gives back or rewrites a try, changes a decided result, or touches another prize fair's tries.
 - Until the result is decided, a hint uses a try, and a run uses one exactly when every stall has a word and no earlier run had that arrangement. Such a run notes which stalls trade all day, and wins a rosette exactly when they all do.
