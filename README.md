@@ -34,7 +34,7 @@ The word lists stay as they are, for prize fairs too, because a number has to go
 
 **Tries.** There are three, which all tabs share. A run needs a word on every stall, and uses a try as soon as the trains start, unless it's exactly the arrangement of an earlier run. A hint asks first, and uses a try whatever it says. Moving words, Clear and Undo are free.
 
-**The result** is Gold, Silver or Bronze if every stall trades all day on the first, second or third try, and otherwise "No rosette". After that, runs and hints are as at any fair. Stars are earned as usual throughout. "Copy result" copies the result, a line for each try and the address, or shows them if the browser refuses.
+**The result** is Gold, Silver or Bronze if every stall trades all day on the first, second or third try, and otherwise "No rosette". After that, runs and hints are as at any fair, and "Runs and hints are free" takes the place of the count of tries. Stars are earned as usual throughout. "Copy result" copies the result, a line for each try and the address, or shows them if the browser refuses. A run that wins leads "On to a new prize fair".
 
 **The record.** Markets has a calendar of results, which opens any date up to today. The streak is how many dates in a row have a rosette that was won on or before that date, by the player's clock. The row ends today, or yesterday while today's result is undecided.
 
@@ -45,6 +45,21 @@ Where the ticket is silent:
 - An address that names a day or a fair as well as a prize fair opens the day or the fair, as it always did.
 - A prize fair has been begun once a word has been laid or a try used.
 - The calendar goes back to January 2000, since an earlier number isn't read as a date. It shows later months too, for dates that were opened by their address.
+
+## Taking progress to another browser
+"Save progress", in Markets, downloads a file that's named for the player's date. It has the words and best stars of every market that's been played, and each prize fair's tries, which give its result. It leaves out the sound setting. These must always hold:
+- Loading into a fresh browser gives the same words, stars, results and streak as the browser that saved.
+- Saving changes nothing, and neither does a load that's refused.
+
+"Load progress" gives each market in the file the file's words and the better of the two counts of stars, and leaves the other markets alone. Every tab shows that at once. A file that isn't saved progress or is cut short is refused with a reason, and so is a load that the browser can't keep in full. The button is disabled while the tab's trains are running.
+
+The ticket doesn't say what a load does to a prize fair that already has tries here. It mustn't give back a try or change a decided result, so:
+- A result that's decided here stays as it is, with its date, even if the file's is better.
+- Otherwise the tries here stay, and the file's other tries are counted after them, in order, until the result is decided. So an older file gives nothing back, and a newer one carries on.
+- If both browsers used tries of their own, they add up. A losing run here and Gold in the file come to Silver, and two of them and Silver in the file come to "No rosette".
+- A run that both have counts once, whatever its date. Hints can't be told apart, so one here and one in the file count as one. Loading a file twice is the same as loading it once.
+
+A file is trusted as the browser's own storage is, so one that's been edited can claim stars or a rosette that weren't won.
 
 ## Hints
 A stall is *right* when it would trade all day, whether or not the trains have run. A *finish* makes every stall right, and most markets have several.
