@@ -62,7 +62,10 @@ pub fn fill(tab: BrowserTab, prize: Int, wrong: List<Int> = []) {
   }
 }
 
+// This is empty once the result is shown.
 pub fn tries_left(tab: BrowserTab) -> Text { tab.texts(css(".tries .left")).join("") }
+
+pub fn tries_used(tab: BrowserTab) -> Int { tab.count(css(".tries .used")) }
 
 // This is empty while the result is undecided.
 pub fn award(tab: BrowserTab) -> Text { tab.texts(css(".tries .award")).join("") }

@@ -40,6 +40,10 @@ view Result() {
 view Onward() {
   if play.outing.next_day() is some(next) {
     <a class="button primary" href={next.href()}>"Next day"<Icon name={icons.arrow_right}/></a>
+  } else if play.outing is :prize(_) {
+    <button class="primary" on.click={travel.go_to_any_prize_fair()}>
+      "On to a new prize fair"<Icon name={icons.arrow_right}/>
+    </button>
   } else {
     <button class="primary" on.click={travel.go_to_any_fair()}>
       "On to a new fair"<Icon name={icons.arrow_right}/>

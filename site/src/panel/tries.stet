@@ -30,13 +30,17 @@ pub view Tries(card: Card) {
         }
       }
     </ol>
-    <div class="standing" class.decided={award is not none}>
+    <div class="standing">
       if award is some(won) { <Rosette award={won}/> }
       <p role="status">
-        if award is some(won) { <strong class="award">{won.title}</strong> }
-        <strong class="left">"{card.tries_left().with_noun("try", "tries")} left"</strong>
-        if award is none and not service.is_running {
-          <span class="terms">{explanation(prizes.terms(play.game))}</span>
+        if award is some(won) {
+          <strong class="award">{won.title}</strong>
+          <span class="terms">"Runs and hints are free"</span>
+        } else {
+          <strong class="left">"{card.tries_left().with_noun("try", "tries")} left"</strong>
+          if not service.is_running {
+            <span class="terms">{explanation(prizes.terms(play.game))}</span>
+          }
         }
       </p>
       if award is not none { <CopyResult key={play.outing.title()} card={card}/> }

@@ -106,3 +106,40 @@ test "each rosette has its own initial, and its name beside it" {
   expect award(tab) == ["Gold", "Silver", "Bronze"][hints]
   expect tab.texts(css(".tries .rosette text")) == [["G", "S", "B"][hints]]
 }
+
+fn standing(tab: BrowserTab) -> Text { tab.texts(css(".standing p > *")).join(", ") }
+
+test "once a rosette is shown there's no count of tries, and the way on is to a prize fair" {
+  tab = open_tab("/?prize=42")
+  fill(tab, 42, wrong: [1])
+  run_trains(tab)
+  fill(tab, 42)
+  tab.click("Run the trains")
+  expect standing(tab) == "1 try left"
+  tab.click("Skip to the end")
+  expect standing(tab) == "Silver, Runs and hints are free"
+  expect not tab.is_visible("On to a new fair")
+  tab.click("On to a new prize fair")
+  expect tab.address().starts_with("/?prize=") and tries_left(tab) == "3 tries left"
+}
+
+test "runs and hints are said to be free after no rosette too" {
+  tab = open_tab("/?prize=44")
+  for _ in 0..3 { buy_hint(tab) }
+  expect standing(tab) == "No rosette, Runs and hints are free"
+}
+
+test "a won fair still leads on to an ordinary fair" {
+  tab = open_tab("/?fair=5")
+  for _ in 0..10 { tab.click("Hint") }
+  run_trains(tab)
+  tab.click("On to a new fair")
+  expect tab.address().starts_with("/?fair=") and tab.address() != "/?fair=5"
+}
+
+test "the tries are as tall with a result as without one" {
+  tab = open_at_size()
+  height = tab.bounding_box(css(".tries")).height
+  for _ in 0..3 { buy_hint(tab) }
+  expect award(tab) == "No rosette" and tab.bounding_box(css(".tries")).height == height
+}

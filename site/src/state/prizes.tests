@@ -1,6 +1,8 @@
 import random { Rng }
 import test_tabs { BrowserTab, css, open_tab, role, wait }
-import ../helpers { Silence, award, buy_hint, fill, lay, readings, run_trains, tries_left }
+import ../helpers {
+  Silence, award, buy_hint, fill, lay, readings, run_trains, tries_left, tries_used,
+}
 import ./speaker { Speaker }
 
 with test_tabs, Speaker = Silence {}
@@ -73,7 +75,7 @@ test "once the result is decided, any run is free and leaves it as it is" {
   tab.click("Clear")
   fill(tab, 42)
   run_trains(tab)
-  expect award(tab) == "No rosette" and tries_left(tab) == "0 tries left"
+  expect award(tab) == "No rosette" and tries_used(tab) == 3
   expect stars(tab) == "3 of 3 stars"
 }
 
@@ -135,9 +137,7 @@ test "two tabs that both ask for the last try use it once" {
     for tab in [first, second] { tab.click(button) }
   }
 
-  for tab in [first, second] {
-    expect award(tab) == "No rosette" and tries_left(tab) == "0 tries left"
-  }
+  for tab in [first, second] { expect award(tab) == "No rosette" and tries_used(tab) == 3 }
 }
 
 test "a hint that's agreed to after another tab has won leaves the rosette as it is" {
@@ -146,7 +146,7 @@ test "a hint that's agreed to after another tab has won leaves the rosette as it
   fill(second, 44)
   run_trains(second)
   first.click("Use a try")
-  expect award(first) == "Gold" and tries_left(first) == "2 tries left"
+  expect award(first) == "Gold" and tries_used(first) == 1
 }
 
 test "a tab that hasn't heard of another's tries can't give them back" {
@@ -161,7 +161,7 @@ test "a tab that hasn't heard of another's tries can't give them back" {
     is_heard: false,
   )
   run_trains(tab)
-  expect award(tab) == "Gold" and tries_left(tab) == "2 tries left"
+  expect award(tab) == "Gold" and tries_used(tab) == 1
 }
 
 test "a try that can't be saved isn't taken" {
@@ -292,7 +292,9 @@ test "any play in two tabs uses the tries and gets the result that the rules giv
     deed = if turn % 6 == 1 { Deed.arrange } else { Deed.all[rng.below(Deed.all.size)] }
     carry_out(tabs[rng.below(2)], deed, edit model, edit rng)
     for tab in tabs {
-      expect tries_left(tab).starts_with("{3 - model.used.size} ") and award(tab) == model.result
+      left = ["3 tries left", "2 tries left", "1 try left"].get(model.used.size)
+      expect tries_left(tab) == if model.result == "" { left } else { "" }
+      expect tries_used(tab) == model.used.size and award(tab) == model.result
     }
   }
 }
