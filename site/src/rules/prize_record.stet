@@ -32,6 +32,11 @@ pub fn Record.count_hint(edit self, number: Int) {
   @cards.get_or_insert(number, Card()).count_hint()
 }
 
+// Counts the tries that another browser has used as well.
+pub fn Record.take_in(edit self, other: Record) {
+  for number, card in other.cards { @cards.get_or_insert(number, Card()).take_in(card) }
+}
+
 // Whether the date that's `days` before today has a rosette that was won in time.
 fn Record.counts(self, today: time.Date, days: Int) -> Bool {
   today.plus_days(-days) is some(date) and @card(number_of(date)).is_won_by(date)

@@ -58,6 +58,15 @@ test "a leap day has to be won too" {
   expect record.streak(date("2028-03-01")) == 3
 }
 
+test "rosettes from two browsers make one streak, and each keeps the date that it was won" {
+  var record = new_year(), other = Record()
+  win(edit other, "2027-01-02", "2027-01-02")
+  win(edit other, "2026-12-29", "2026-12-30")
+  win(edit other, "2026-12-31", "2027-01-02")
+  record.take_in(other)
+  expect record.card(20261229).award() == :gold and record.streak(date("2027-01-02")) == 4
+}
+
 test "the largest numbers keep their own tries when they're saved" {
   var record = Record()
   record.count_hint(Int.max_value())

@@ -16,6 +16,15 @@ pub Try is Json
 
 pub fn Try.is_win(self) -> Bool { self is :run(run) and run.traded.all(it => it) }
 
+// The same run is one try, whatever its date. Hints can't be told apart.
+fn Try.is_like(self, other: Try) -> Bool {
+  match (self, other) {
+    (:run(ours), :run(theirs)) => ours.rows == theirs.rows and ours.traded == theirs.traded
+    (:hint, :hint) => true
+    else => false
+  }
+}
+
 pub table Award | title: Str {
   gold          | "Gold"
   silver        | "Silver"
@@ -119,4 +128,13 @@ pub fn Card.count_hint(edit self) {
   }
 
   if @award() is none { @tries.push(:hint) }
+}
+
+// Counts another browser's tries after these, until the result is decided. A try that both have
+// counts once.
+pub fn Card.take_in(edit self, other: Card) {
+  for i, used in other.tries {
+    is_new = @tries.count(it => it.is_like(used)) <= other.tries[..i].count(it => it.is_like(used))
+    if is_new and @award() is none { @tries.push(used) }
+  }
 }

@@ -1,10 +1,11 @@
 import ./prize_fairs
 
 const today: time.Date = time.Date.of(2027, 1, 9) else panic("not a date")
+const fair = prize_fairs.market(42)
 
 // Prize fair 42 with its answers laid, apart from the `wrong` rows, which have spares.
 fn arranged(wrong: [Int]) -> Game {
-  var game = Game.new(prize_fairs.market(42))
+  var game = Game.new(fair)
   for row, answer in copy game.market.answers { _ = game.lay(answer.word, row, answer.start) }
   for i, row in wrong { _ = game.lay_centered(["barren", "busily"][i], row) }
   game
@@ -66,4 +67,36 @@ test "the same words in other folds are another arrangement" {
 test "a card reads back as it was saved" (deeds: [Deed; 4]) {
   card = play(deeds)
   expect json.try_decode<Card>(json.encode(card)) == card
+}
+
+fn after_load(here: [Deed], file: [Deed]) -> Card {
+  var card = play(here)
+  card.take_in(play(file))
+  card
+}
+
+test "a later copy of a card carries on, and an earlier one gives nothing back" (deeds: [Deed; 4]) {
+  earlier = deeds[..each(0..=4)]
+  expect after_load(earlier, deeds) == play(deeds) and after_load(deeds, earlier) == play(deeds)
+}
+
+test "tries that were used in two browsers add up" {
+  expect after_load([:lose], [:win]) == play([:lose, :win])
+  expect after_load([:hint], [:lose, :win]).award() == :bronze
+  expect after_load([:lose, :lose_another_way], [:hint, :win]).award() == :no_rosette
+  expect after_load([:lose, :hint], [:hint, :lose]) == play([:lose, :hint])
+  expect after_load([:lose, :hint], [:hint, :hint]) == play([:lose, :hint, :hint])
+}
+
+test "a decided result stays, whether the other browser's is better or worse" {
+  expect after_load([:hint, :hint, :hint], [:win]) == play([:hint, :hint, :hint])
+  expect after_load([:hint, :win], [:win]) == play([:hint, :win])
+  expect after_load([:win], [:hint, :hint, :hint]) == play([:win])
+}
+
+test "a run that both browsers made counts once, even on different dates" {
+  var card = Card()
+  card.count_run(arranged([1, 4]), today.plus_days(1) else panic("no tomorrow"))
+  card.take_in(play([:lose, :win]))
+  expect card.award() == :silver
 }
