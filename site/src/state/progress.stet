@@ -1,30 +1,13 @@
 // What this browser remembers of each market.
-import json { Json }
 import storage
 import ../rules/days { days }
 import ../rules/game { Game }
 import ../rules/market { Market }
 import ../rules/outings { Outing }
+import ../rules/played { Progress, SavedMarket, SavedWord, key_of }
 import ../rules/takings { Stars }
 
-data SavedWord { word: Text, row: Int, start: Int }
-SavedWord is Json
-
-data SavedMarket { best: Stars = 0, words: List<SavedWord> = [] }
-SavedMarket is Json
-
-data Progress { markets: Map<Text, SavedMarket> = Map() }
-Progress is Json
-
 live saved = storage.slot("railway-market", Progress {})
-
-fn key_of(outing: Outing) -> Text {
-  match outing {
-    :day(number) => "day {number}"
-    :fair(number) => "fair {number}"
-    :prize(number) => "prize {number}"
-  }
-}
 
 pub fn best(outing: Outing) -> Stars { @saved.value.markets.get(key_of(outing))?.best else 0 }
 

@@ -1,0 +1,29 @@
+// The words and the best stars of each market that's been played.
+import json { Json }
+import ./outings { Outing }
+import ./takings { Stars }
+
+pub data SavedWord { word: Text, row: Int, start: Int }
+pub SavedWord is Json
+
+pub data SavedMarket { best: Stars = 0, words: List<SavedWord> = [] }
+pub SavedMarket is Json
+
+pub data Progress { markets: Map<Text, SavedMarket> = Map() }
+pub Progress is Json
+
+pub fn key_of(outing: Outing) -> Text {
+  match outing {
+    :day(number) => "day {number}"
+    :fair(number) => "fair {number}"
+    :prize(number) => "prize {number}"
+  }
+}
+
+// Each of the other browser's markets brings its words, and keeps the better stars.
+pub fn Progress.take_in(edit self, other: Progress) {
+  for key, theirs in other.markets {
+    best = max(@markets.get(key)?.best else 0, theirs.best)
+    @markets[key] = SavedMarket { best, words: theirs.words }
+  }
+}
