@@ -5,7 +5,7 @@ import ./game { Game }
 import ./outings { number_of }
 import ./tries { Card, takes_nothing_back }
 
-pub type Record { cards: Map<Int, Card> = Map() }
+pub type Record { pub readonly cards: Map<Int, Card> = Map() }
   claim every method {
     every number: Int { takes_nothing_back((old self).card(number), @card(number)) }
   }
