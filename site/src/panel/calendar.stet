@@ -10,6 +10,7 @@ import ../state/progress
 import ../state/travel
 import ./prize_calendar { Mark, PrizeCalendar }
 import ./stars { StarRow }
+import ./transfer { Transfer }
 
 pub view Calendar(on.close) {
   var today = travel.today()
@@ -44,6 +45,8 @@ pub view Calendar(on.close) {
       />
     </div>
     <PrizeFairs today={@today} on.open={on.close()}/>
+    <h3>"Your progress"</h3>
+    <Transfer/>
   </dialog.Dialog>
 }
 

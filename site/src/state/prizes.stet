@@ -18,6 +18,12 @@ live saved = storage.slot(key, Record())
 // This is none unless a prize fair is open.
 pub live card: Card? = if play.outing is :prize(number) { @saved.value.card(number) } else { none }
 
+// This includes what another tab has saved without this one hearing of it.
+pub fn newest() -> Record {
+  @saved.read_again()
+  @saved.value
+}
+
 pub fn award_at(number: Int) -> Award? { @saved.value.card(number).award() }
 
 pub fn is_begun(number: Int) -> Bool {
@@ -49,12 +55,11 @@ pub fn pay_for_hint() -> Bool {
 // A reload would give back a try that wasn't saved, so such a try isn't taken at all. The slot's
 // own `change` would go on showing it, which is why the slot is only read.
 fn save(count: fn(edit Record)) -> Bool {
-  @saved.read_again()
+  var record = newest()
   if @saved.is_unreadable {
     _ = Storage.set(:local, "{key}.unread", Storage.get(:local, key))
   }
 
-  var record = copy @saved.value
   count(edit record)
   if Storage.set(:local, key, json.encode(record)) { return true }
   toasts.show("A try can't be saved on this device just now, so it wasn't taken.", kind: :warning)

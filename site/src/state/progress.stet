@@ -9,6 +9,12 @@ import ../rules/takings { Stars }
 
 live saved = storage.slot("railway-market", Progress {})
 
+// This includes what another tab has saved without this one hearing of it.
+pub fn newest() -> Progress {
+  @saved.read_again()
+  @saved.value
+}
+
 pub fn best(outing: Outing) -> Stars { @saved.value.markets.get(key_of(outing))?.best else 0 }
 
 pub fn has_been_played(outing: Outing) -> Bool { @saved.value.markets.has(key_of(outing)) }
