@@ -16,6 +16,7 @@ pub table Refusal | reason: Str {
   empty           | "That file is empty."
   not_progress    | "That file isn't saved progress from The Railway Market."
   damaged         | "That file is cut short or damaged."
+  not_kept | "Progress can't be saved on this device just now, so nothing was loaded."
 }
 
 pub fn file_name(today: time.Date) -> Text { "railway-market-{today}.json" }

@@ -10,6 +10,7 @@ import ../rules/tries { Award, Card, Terms }
 import ./play
 import ./progress
 import ./travel
+import ./writes { Write }
 
 const key = "railway-market-prizes"
 
@@ -64,4 +65,11 @@ fn save(count: fn(edit Record)) -> Bool {
   if Storage.set(:local, key, json.encode(record)) { return true }
   toasts.show("A try can't be saved on this device just now, so it wasn't taken.", kind: :warning)
   false
+}
+
+pub fn writes_to_take_in(other: Record) -> List<Write> {
+  var joined = newest()
+  joined.take_in(other)
+  if joined == @saved.value { return [] }
+  writes.replacing(key, json.encode(joined), @saved.is_unreadable)
 }

@@ -1,4 +1,5 @@
 // What this browser remembers of each market.
+import json
 import storage
 import ../rules/days { days }
 import ../rules/game { Game }
@@ -6,8 +7,11 @@ import ../rules/market { Market }
 import ../rules/outings { Outing }
 import ../rules/played { Progress, SavedMarket, SavedWord, key_of }
 import ../rules/takings { Stars }
+import ./writes { Write }
 
-live saved = storage.slot("railway-market", Progress {})
+const slot_key = "railway-market"
+
+live saved = storage.slot(slot_key, Progress {})
 
 // This includes what another tab has saved without this one hearing of it.
 pub fn newest() -> Progress {
@@ -64,4 +68,17 @@ pub fn save_stars(outing: Outing, game: Game, stars: Stars) {
     edit market = it.markets.get_or_insert(key, SavedMarket { words })
     market.best = max(market.best, stars)
   })
+}
+
+// Tries again to save any moves that couldn't be, and returns whether they all are now.
+pub fn save_what_is_owed() -> Bool {
+  if @saved.has_failed { @saved.change(_ => {}) }
+  not @saved.has_failed
+}
+
+pub fn writes_to_take_in(other: Progress) -> List<Write> {
+  var joined = newest()
+  joined.take_in(other)
+  if joined == @saved.value { return [] }
+  writes.replacing(slot_key, json.encode(joined), @saved.is_unreadable)
 }

@@ -1,8 +1,10 @@
 // Taking progress to another browser, in a file.
-import ../rules/backup { Backup }
+import widgets/toasts
+import ../rules/backup { Backup, Refusal }
 import ./prizes
 import ./progress
 import ./travel
+import ./writes
 
 pub fn save() {
   claim never uses Storage.set
@@ -10,3 +12,24 @@ pub fn save() {
   text = Backup.of(progress.newest(), prizes.newest()).text()
   Files.download(Files.from_bytes(backup.file_name(travel.today()), "application/json", text))
 }
+
+pub action load(file: File) {
+  queue if running
+
+  text = await Files.read_text(file) else return refuse(:not_progress)
+  loaded = Backup.read(text) catch refusal { return refuse(refusal) }
+  if not keep(loaded) { return refuse(:not_kept) }
+  count = loaded.progress.markets.size
+  toasts.show("Loaded {count.with_noun("market", "markets")}.", kind: :success)
+}
+
+fn keep(loaded: Backup) -> Bool {
+  // A slot that has unsaved moves wouldn't hear of the load.
+  if not progress.save_what_is_owed() { return false }
+
+  // The tries go first, so that a file's answers never get here without the tries that found them.
+  tries = prizes.writes_to_take_in(loaded.prizes)
+  writes.make_all(tries + progress.writes_to_take_in(loaded.progress))
+}
+
+fn refuse(refusal: Refusal) { toasts.show(refusal.reason, kind: :warning, duration: 10s) }

@@ -1,6 +1,6 @@
 import clock { FakeClock }
-import test_tabs { BrowserTab, css, open_blank_tab, open_tab }
-import ../helpers { Silence, buy_hint, fill, lay, run_trains }
+import test_tabs { BrowserTab, css, open_blank_tab, open_tab, role, wait }
+import ../helpers { Silence, award, buy_hint, fill, lay, readings, run_trains, tries_left }
 import ./speaker { Speaker }
 
 // These tests start at 09:00 UTC on 9 January 2027.
@@ -18,7 +18,7 @@ fn all_stored(tab: BrowserTab) -> List<(Text, Text?)> {
 
 // Day 2 has three stars, day 3 has one word, and today's prize fair is Silver.
 fn after_three_markets() -> BrowserTab {
-  tab = open_tab("/?day=2")
+  tab = open_tab("/?day=2", browser: "old")
   for _ in 0..8 { tab.click("Hint") }
   run_trains(tab)
   tab.visit("/?day=3")
@@ -64,4 +64,158 @@ test "the file has what another tab saved, even if this one hasn't heard of it" 
   buy_hint(other)
   for (key, text) in all_stored(other) { tab.store(:local, key, text, is_heard: false) }
   expect save_file(tab) == save_file(other)
+}
+
+// Chooses a file while Markets is open, and returns what the page says to it.
+fn choose(tab: BrowserTab, contents: [u8]) -> Text {
+  wait(20s)
+  tab.add_file("chosen.json", "application/json", contents)
+  tab.type(css("input[type=file]"), "chosen.json")
+  tab.texts(css(".toasts [data-kind]")).join(" ").replace(" ×", "")
+}
+
+// This starts and ends with Markets closed.
+fn load_file(tab: BrowserTab, contents: [u8]) -> Text {
+  tab.click("Markets")
+  said = choose(tab, contents)
+  tab.click(role(:button, "Close"))
+  said
+}
+
+fn screens(tab: BrowserTab, addresses: [Str]) -> List<Text> {
+  addresses.map(address => {
+    tab.visit(address)
+    tab.screen()
+  })
+}
+
+test "a fresh browser gets the same words, stars, result and streak" {
+  (fresh, old_one) = (open_tab("/"), after_three_markets())
+  expect load_file(fresh, save_file(old_one)) == "Loaded 3 markets."
+  addresses = ["/?day=1", "/?day=2", "/?day=3", "/?fair=20270109", "/?prize=20270109"]
+  expect screens(fresh, addresses) == screens(old_one, addresses)
+
+  fresh.click("Copy result")
+  expect fresh.copied()
+    == [
+      "The Railway Market, prize fair of 9 January 2027: Silver",
+      "🟩🟥🟩🟩🟥",
+      "🟩🟩🟩🟩🟩",
+      "https://page.test/?prize=20270109",
+    ].join("\n")
+  fresh.click("Markets")
+  expect fresh.is_visible("Streak: 1") and fresh.is_visible("Day 2: Round the bend, 3 of 3 stars")
+}
+
+test "a prize fair carries on with the tries that it had left" {
+  (old_one, fresh) = (open_tab("/?prize=43"), open_tab("/?prize=43", browser: "fresh"))
+  buy_hint(old_one)
+  fill(old_one, 43, wrong: [3])
+  run_trains(old_one)
+  expect load_file(fresh, save_file(old_one)) == "Loaded 1 market."
+  expect tries_left(fresh) == "1 try left" and readings(fresh) == readings(old_one)
+  run_trains(fresh)
+  expect tries_left(fresh) == "1 try left"
+  fill(fresh, 43)
+  run_trains(fresh)
+  expect award(fresh) == "Bronze"
+}
+
+// Wins the prize fairs of 6 and 7 January on the 7th, and that of the 8th on its own date.
+test "the calendar and the streak show loaded rosettes at once, by when they were won"
+    with Clock = FakeClock { ms: 1_799_312_400_000 } {
+  old_one = open_tab("/")
+  for (number, pause) in [(20270106, 0h), (20270107, 24h), (20270108, 24h)] {
+    old_one.visit("/?prize={number}")
+    fill(old_one, number)
+    run_trains(old_one)
+    wait(pause)
+  }
+
+  fresh = open_tab("/", browser: "fresh")
+  fresh.click("Markets")
+  expect choose(fresh, save_file(old_one)) == "Loaded 3 markets."
+  expect fresh.texts(css("a.date"))[4..] == ["5", "6 G", "7 G", "8 G", "9"]
+  expect fresh.is_visible("Streak: 2")
+}
+
+test "a market takes the file's words in every tab and keeps its better stars, and others stay" {
+  old_one = open_tab("/?day=2", browser: "old")
+  for _ in 0..4 { old_one.click("Hint") }
+  run_trains(old_one)
+  expect old_one.attribute(css(".notice .stars"), "aria-label") == "1 of 3 stars"
+  file = save_file(old_one)
+
+  (first, second) = (open_tab("/?fair=5"), open_tab("/?day=2"))
+  first.click("Hint")
+  fair = screens(first, ["/?fair=5"])
+  first.visit("/?day=2")
+  for _ in 0..8 { first.click("Hint") }
+  run_trains(first)
+  expect second.count(css(".word")) == 4
+
+  first.click("Markets")
+  for _ in 0..2 {
+    expect choose(first, file) == "Loaded 1 market."
+    for tab in [first, second] {
+      expect tab.count(css(".word")) == 2 and readings(tab) == readings(old_one)
+      expect tab.attribute(css(".notice .stars"), "aria-label") == "3 of 3 stars"
+    }
+
+    expect second.is_visible("FLOUR on stall 1") and second.is_visible("PETAL on stall 2")
+  }
+
+  expect screens(second, ["/?fair=5"]) == fair
+}
+
+test "a file that isn't saved progress, or is cut short, is refused and changes nothing" {
+  file = save_file(after_three_markets())
+  tab = open_tab("/?prize=20270109", browser: "other")
+  buy_hint(tab)
+  stored = all_stored(tab)
+  foreign = "That file isn't saved progress from The Railway Market."
+  expect load_file(tab, "") == "That file is empty."
+  expect load_file(tab, [0x89, 'P', 'N', 'G', 13, 10, 26, 10, 0, 0]) == foreign
+  expect load_file(tab, "\{}") == foreign
+  expect load_file(tab, file[..file.size / 2]) == "That file is cut short or damaged."
+  expect all_stored(tab) == stored and tries_left(tab) == "2 tries left"
+}
+
+const not_kept = "Progress can't be saved on this device just now, so nothing was loaded."
+
+test "a full browser refuses a load, and shows none of it then or later" {
+  file = save_file(after_three_markets())
+  fresh = open_tab("/?prize=20270109", browser: "fresh")
+  fresh.set_storage_full(true)
+  expect load_file(fresh, file) == not_kept and all_stored(fresh) == []
+  expect fresh.count(css(".word")) == 0 and tries_left(fresh) == "3 tries left"
+
+  fresh.set_storage_full(false)
+  buy_hint(fresh)
+  expect Backup.read(save_file(fresh)).progress.markets.keys() == ["prize 20270109"]
+}
+
+test "a file from a browser that has played nothing loads no markets" {
+  (file, tab) = (save_file(open_tab("/", browser: "idle")), open_tab("/"))
+  expect load_file(tab, file) == "Loaded 0 markets."
+  expect all_stored(tab) == [] and readings(tab) == ["PLANT", "PLAT"]
+}
+
+test "opening the chooser without choosing a file does nothing" {
+  tab = open_tab("/")
+  tab.click("Markets")
+  shown = tab.screen()
+  tab.click("Load progress")
+  expect tab.screen() == shown and all_stored(tab) == []
+}
+
+test "Load progress is disabled only in the tab whose trains are running, until they've gone" {
+  (tab, other) = (open_tab("/"), open_tab("/"))
+  tab.set_frame_rate(10)
+  tab.click("Run the trains")
+  for each_tab in [tab, other] { each_tab.click("Markets") }
+  expect tab.is_disabled("Load progress") and tab.is_enabled("Save progress")
+  expect other.is_enabled("Load progress")
+  wait(20s)
+  expect tab.is_enabled("Load progress")
 }
