@@ -1,6 +1,8 @@
 import clock { FakeClock }
 import test_tabs { BrowserTab, css, open_blank_tab, open_tab, role, wait }
-import ../helpers { Silence, award, buy_hint, fill, lay, readings, run_trains, tries_left }
+import ../helpers {
+  Silence, award, buy_hint, fill, lay, readings, run_trains, tries_left, tries_used,
+}
 import ./speaker { Speaker }
 
 // These tests start at 09:00 UTC on 9 January 2027.
@@ -218,4 +220,111 @@ test "Load progress is disabled only in the tab whose trains are running, until 
   expect other.is_enabled("Load progress")
   wait(20s)
   expect tab.is_enabled("Load progress")
+}
+
+test "loading an earlier file gives back no try, and changes no result" {
+  tab = open_tab("/?prize=43")
+  buy_hint(tab)
+  earlier = save_file(tab)
+  buy_hint(tab)
+  expect load_file(tab, earlier) == "Loaded 1 market." and tries_left(tab) == "1 try left"
+
+  buy_hint(tab)
+  winner = open_tab("/?prize=43", browser: "winner")
+  fill(winner, 43)
+  run_trains(winner)
+  for file in [earlier, save_file(winner)] {
+    expect load_file(tab, file) == "Loaded 1 market."
+    expect award(tab) == "No rosette" and tab.texts(css(".tries li")) == ["Hint", "Hint", "Hint"]
+  }
+
+  expect readings(tab) == readings(winner)
+  expect tab.attribute(css(".notice .stars"), "aria-label") == "3 of 3 stars"
+}
+
+test "a load keeps what another tab saved, even if this one hasn't heard of it" {
+  file = save_file(after_three_markets())
+  (tab, other) = (open_tab("/"), open_tab("/?prize=43", browser: "other"))
+  buy_hint(other)
+  for (key, text) in all_stored(other) { tab.store(:local, key, text, is_heard: false) }
+  expect load_file(tab, file) == "Loaded 3 markets."
+  expect screens(tab, ["/?prize=43"]) == screens(other, ["/?prize=43"])
+}
+
+test "a tab whose trains are running keeps its try, and takes up a load when they've gone" {
+  old_one = open_tab("/?prize=42", browser: "old")
+  buy_hint(old_one)
+  (running, loading) = (open_tab("/?prize=42"), open_tab("/"))
+  file = save_file(old_one)
+  loading.click("Markets")
+  fill(running, 42, wrong: [1])
+  running.click("Run the trains")
+  running.hide()
+  expect choose(loading, file) == "Loaded 1 market." and running.count(css(".word")) == 5
+  running.show()
+  running.click("Skip to the end")
+  expect readings(running) == readings(old_one) and tries_used(running) == 2
+}
+
+test "Undo isn't offered once a load has brought other words" {
+  file = save_file(after_three_markets())
+  tab = open_tab("/?day=3")
+  tab.add_file("file.json", "application/json", file)
+  lay(tab, "CARROT", 3)
+  tab.click("Clear")
+  tab.click("Markets")
+  expect tab.is_visible("Undo")
+  tab.type(css("input[type=file]"), "file.json")
+  expect not tab.is_visible("Undo")
+}
+
+test "moves that a full browser couldn't keep outlast a load, whether or not it's refused" {
+  file = save_file(after_three_markets())
+  tab = open_tab("/?day=1")
+  tab.set_storage_full(true)
+  lay(tab, "SPOON", 2)
+  expect load_file(tab, file).contains(not_kept) and all_stored(tab) == []
+  expect tab.is_visible("SPOON on stall 2")
+
+  tab.set_storage_full(false)
+  tab.click("Markets")
+  expect choose(tab, file).contains("Loaded 3 markets.")
+  expect tab.is_visible("Day 2: Round the bend, 3 of 3 stars")
+  tab.reload()
+  expect tab.is_visible("SPOON on stall 2")
+}
+
+test "what can't be read is put aside by a load, and not written over" {
+  (file, tab) = (save_file(after_three_markets()), open_tab("/?prize=20270109"))
+  keys = ["railway-market", "railway-market-prizes"]
+  for key in keys { tab.store(:local, key, "scribble") }
+  expect load_file(tab, file) == "Loaded 3 markets." and award(tab) == "Silver"
+  for key in keys { expect tab.stored(:local, "{key}.unread") == "scribble" }
+}
+
+test "a file's words are laid by the usual rules, so they can't break a stall" {
+  words = `[{"word":"zebra","row":0,"start":3},{"word":"flour","row":-1,"start":3},`
+    + `{"word":"petal","row":1,"start":-9223372036854775808},{"word":"é","row":9,"start":0}]`
+  progress = `{"markets":{"day 2":{"words":` + words + "}}}"
+  tab = open_tab("/?day=2")
+  file = `{"game":"The Railway Market","prizes":{},"progress":` + progress + "}"
+  expect load_file(tab, file) == "Loaded 1 market."
+  expect tab.count(css(".word")) == 1 and tab.is_visible("PETAL on stall 2")
+}
+
+// Chromium gives a site this many characters, counting its keys.
+const quota = 5 * 1024 * 1024
+
+test "a load that has room for its tries but not its words leaves neither" {
+  set_time_limit(120s)
+  old_one = after_three_markets()
+  file = save_file(old_one)
+  tries = old_one.stored(:local, "railway-market-prizes") else panic("no tries were saved")
+  tab = open_tab("/?prize=20270109")
+  if each(false, true) { buy_hint(tab) }
+  used = all_stored(tab).sum(((key, text)) => key.size + (text?.size else 0))
+  tab.store(:local, "filler", "x".repeat(quota - used - tries.size - 150))
+  (stored, shown) = (all_stored(tab), tries_left(tab))
+  expect load_file(tab, file) == not_kept
+  expect all_stored(tab) == stored and tries_left(tab) == shown
 }
