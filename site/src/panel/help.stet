@@ -40,6 +40,13 @@ pub view Help(on.close) {
       </li>
     </ul>
     <PrizeRules/>
+    <h3>"Moving to another browser"</h3>
+    <p>
+      "In Markets, “Save progress” downloads your words, stars and rosettes as a file, and "
+      "“Load progress” brings them into another browser. Each market in the file takes the file's "
+      "words and keeps the better stars. Tries from both browsers count, and a result that's "
+      "already decided stays."
+    </p>
     <h3>"Without dragging"</h3>
     <p>
       "Click a word and then a stall, and slide it by the arrows at its ends. "

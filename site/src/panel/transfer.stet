@@ -7,7 +7,13 @@ import ../state/transfer
 pub view Transfer() {
   <div class="transfer">
     <p>"Take your words, stars and rosettes to another browser, in a file."</p>
-    <button on.click={transfer.save()}><Icon name={icons.download}/>"Save progress"</button>
+    // A double click or a held key saves one file.
+    <button
+      on.click={if event.click_count < 2 { transfer.save() }}
+      on.keydown={if event.key == "Enter" and event.repeat { event.prevent_default() }}
+    >
+      <Icon name={icons.download}/>"Save progress"
+    </button>
     <uploads.FileButton
       accept=".json,application/json"
       multiple={false}
