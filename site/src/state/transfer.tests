@@ -1,8 +1,11 @@
 import clock { FakeClock }
+import json
 import test_tabs { BrowserTab, css, open_blank_tab, open_tab, role, wait }
+import time
 import ../helpers {
   Silence, award, buy_hint, fill, lay, readings, run_trains, tries_left, tries_used,
 }
+import ../rules/outings { number_of }
 import ./speaker { Speaker }
 
 // These tests start at 09:00 UTC on 9 January 2027.
@@ -327,4 +330,37 @@ test "a load that has room for its tries but not its words leaves neither" {
   (stored, shown) = (all_stored(tab), tries_left(tab))
   expect load_file(tab, file) == not_kept
   expect all_stored(tab) == stored and tries_left(tab) == shown
+}
+
+// Every market is given what's saved of one prize fair, since playing them all would take an hour.
+fn after_a_year() -> BrowserTab {
+  tab = open_tab("/?prize=42", browser: "old")
+  for wrong in [[1], [2], []] {
+    fill(tab, 42, wrong: wrong)
+    run_trains(tab)
+  }
+
+  played = Backup.read(save_file(tab))
+  market = json.encode(played.progress.markets.values()[0])
+  card = json.encode(played.prizes.card(42))
+  var names = List.filled_by(12, i => "day {i + 1}"), cards = List<Text>()
+  for day in 0..365 {
+    date = time.Date.of(2027, 1, 1)?.plus_days(day) else panic("not a date")
+    for kind in ["fair", "prize"] { names.push("{kind} {number_of(date)}") }
+    cards.push("[{number_of(date)},{card.replace("2027-01-09", "{date}")}]")
+  }
+
+  markets = names.map(name => "\"{name}\":{market}").join(",")
+  tab.store(:local, "railway-market", `{"markets":{` + markets + "}}")
+  tab.store(:local, "railway-market-prizes", `{"cards":[` + cards.join(",") + "]}")
+  tab
+}
+
+test "a whole year's markets go to a fresh browser" {
+  set_time_limit(120s)
+  (old_one, fresh) = (after_a_year(), open_tab("/"))
+  expect load_file(fresh, save_file(old_one)) == "Loaded 742 markets."
+  expect all_stored(fresh) == all_stored(old_one)
+  fresh.click("Markets")
+  expect fresh.is_visible("Streak: 9")
 }
