@@ -16,12 +16,18 @@ pub table Refusal | reason: Str {
   empty           | "That file is empty."
   not_progress    | "That file isn't saved progress from The Railway Market."
   damaged         | "That file is cut short or damaged."
-  not_kept | "Progress can't be saved on this device just now, so nothing was loaded."
+  not_kept        | "Progress can't be saved on this device just now, so nothing was loaded."
 }
 
 pub fn file_name(today: time.Date) -> Text { "railway-market-{today}.json" }
 
 pub fn Backup.of(take progress: Progress, take prizes: Record) -> Backup {
+  claim result.game == this_game and result.prizes == old prizes
+  claim every key, market in old progress.markets { result.progress.markets.get(key) == market }
+  claim every number, _ in result.prizes.cards {
+    result.progress.markets.has(key_of(:prize(number)))
+  }
+
   // A try can have been saved when its words weren't.
   for number, _ in prizes.cards {
     _ = progress.markets.get_or_insert(key_of(:prize(number)), SavedMarket {})
@@ -30,9 +36,16 @@ pub fn Backup.of(take progress: Progress, take prizes: Record) -> Backup {
   Backup { game: this_game, progress, prizes }
 }
 
-pub fn Backup.text(self) -> Text { json.encode(self) }
+pub fn Backup.text(self) -> Text {
+  claim json.try_decode<Backup>(result) == self
+
+  json.encode(self)
+}
 
 pub fn Backup.read(text: Str) -> Backup {
+  claim succeeds == (json.try_decode<Backup>(text) is some(found) and found.is_sound())
+  claim if succeeds { json.try_decode<Backup>(text) == result }
+
   if json.try_decode<Backup>(text) is some(backup) and backup.is_sound() { return backup }
   if text.is_blank() { fail Refusal.empty }
 

@@ -22,6 +22,16 @@ pub fn key_of(outing: Outing) -> Text {
 
 // Each of the other browser's markets brings its words, and keeps the better stars.
 pub fn Progress.take_in(edit self, other: Progress) {
+  claim every key: Text {
+    if other.markets.get(key) is some(theirs) {
+      @markets.get(key) is some(now)
+        and now.words == theirs.words
+        and now.best == max(old @markets.get(key)?.best else 0, theirs.best)
+    } else {
+      @markets.get(key) == old @markets.get(key)
+    }
+  }
+
   for key, theirs in other.markets {
     best = max(@markets.get(key)?.best else 0, theirs.best)
     @markets[key] = SavedMarket { best, words: theirs.words }

@@ -34,6 +34,10 @@ pub fn Record.count_hint(edit self, number: Int) {
 
 // Counts the tries that another browser has used as well.
 pub fn Record.take_in(edit self, other: Record) {
+  claim every number: Int {
+    @card(number).has_taken_in(old @card(number), other.card(number))
+  }
+
   for number, card in other.cards { @cards.get_or_insert(number, Card()).take_in(card) }
 }
 

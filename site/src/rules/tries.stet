@@ -130,10 +130,50 @@ pub fn Card.count_hint(edit self) {
   if @award() is none { @tries.push(:hint) }
 }
 
+spec fn Card.times_used(self, used: Try) -> Int { @tries.count(it => it.is_like(used)) }
+
+spec fn Card.begins(self, other: Card) -> Bool {
+  @tries.size <= other.tries.size and every i, used in @tries { other.tries[i] == used }
+}
+
+// Whether this is `was` with the other browser's tries counted too.
+pub spec fn Card.has_taken_in(self, was: Card, other: Card) -> Bool {
+  takes_nothing_back(was, self)
+    // A card that the other one has gone on from, such as an empty one, becomes just like it.
+    and (if was.begins(other) { @tries == other.tries })
+    // While there's a try left, none of the other's has been left out.
+    and (if @award() is none {
+      every used in other.tries { @times_used(used) >= other.times_used(used) }
+    })
+    // No try is made up, or counted more often than one of the browsers used it.
+    and (every used in @tries { was.tries.has(used) or other.tries.has(used) })
+    and (every used in @tries {
+      @times_used(used) <= max(was.times_used(used), other.times_used(used))
+    })
+}
+
 // Counts another browser's tries after these, until the result is decided. A try that both have
 // counts once.
 pub fn Card.take_in(edit self, other: Card) {
+  claim @has_taken_in(old self, other)
+
   for i, used in other.tries {
+    invariant takes_nothing_back(old self, self)
+    invariant if (old self).begins(other) {
+      @begins(other) and @tries.size == max(i, old @tries.size)
+    }
+
+    invariant if @award() is none {
+      every kind: Try {
+        @times_used(kind) >= other.tries[..i].count(it => it.is_like(kind))
+      }
+    }
+
+    invariant every kept in @tries { (old @tries).has(kept) or other.tries.has(kept) }
+    invariant every kind: Try {
+      @times_used(kind) <= max((old self).times_used(kind), other.times_used(kind))
+    }
+
     is_new = @tries.count(it => it.is_like(used)) <= other.tries[..i].count(it => it.is_like(used))
     if is_new and @award() is none { @tries.push(used) }
   }

@@ -100,3 +100,13 @@ test "a run that both browsers made counts once, even on different dates" {
   card.take_in(play([:lose, :win]))
   expect card.award() == :silver
 }
+
+test "a decided card decides the one that takes it in, and taking it in again does nothing" (
+  here: [Deed; 3],
+  file: [Deed; 3],
+) {
+  var card = after_load(here, file)
+  expect play(file).award() is none or card.award() is not none
+  card.take_in(play(file))
+  expect card == after_load(here, file)
+}

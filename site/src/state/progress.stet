@@ -72,7 +72,10 @@ pub fn save_stars(outing: Outing, game: Game, stars: Stars) {
 
 // Tries again to save any moves that couldn't be, and returns whether they all are now.
 pub fn save_what_is_owed() -> Bool {
-  if @saved.has_failed { @saved.change(_ => {}) }
+  if @saved.has_failed {
+    @saved.change(_ => {})
+  }
+
   not @saved.has_failed
 }
 
