@@ -2,7 +2,7 @@
 
 A word puzzle. Market stalls spread across a winding railway, with a row of lettered awnings for each. When a train comes, the letters within its width fold away and the two ends are read together, so PLANET might become PLANT, PLAT or PET. Stalls that are still words keep trading, and wider trains come later in the day.
 
-Drag a word from the cart onto each stall, slide it to choose which letters hang over the rails, and run the trains. The timetable shows what each train will leave, but whether that's a word is for you to judge until the train arrives. You can also play by clicks, taps or keys alone, as "How to play" explains. There are twelve hand-made days, a fair for each date, and any number of other fairs, which can be shared by their address. Prize fairs are harder, and give you three tries to win a rosette. Your words, stars and rosettes are kept in the browser.
+Drag a word from the cart onto each stall, slide it to choose which letters hang over the rails, and run the trains. The timetable shows what each train will leave, but whether that's a word is for you to judge until the train arrives. You can also play by clicks, taps or keys alone, as "How to play" explains. There are twelve hand-made days, a fair for each date, and any number of other fairs, which can be shared by their address. Prize fairs are harder, and give you three tries to win a rosette. Your words, stars and rosettes are kept in the browser, and a file takes them to another.
 
 It's written in Stet, whose pages are experimental. It has only been tried in Chromium.
 
@@ -59,6 +59,8 @@ The ticket doesn't say what a load does to a prize fair that already has tries h
 - If both browsers used tries of their own, they add up. A losing run here and Gold in the file come to Silver, and two of them and Silver in the file come to "No rosette".
 - A run that both have counts once, whatever its date. Hints can't be told apart, so one here and one in the file count as one. Loading a file twice is the same as loading it once.
 
+Moves that a full browser couldn't keep are in a saved file all the same. A load first tries again to keep them, and is refused if it can't.
+
 A file is trusted as the browser's own storage is, so one that's been edited can claim stars or a rosette that weren't won.
 
 ## Hints
@@ -111,12 +113,20 @@ These are proved of the code in site/src/rules, for every call that returns.
 - The result is Gold, Silver or Bronze exactly when the first, second or third try won, and "No rosette" exactly when three didn't.
 - The streak is the whole row of dates whose rosettes were won on or before them, and ends today, or yesterday while today is undecided. Finding a date's prize fair by its number is only tested.
 
-It's also proved, in site/src/scene/journey.stet, that a row counts as folded whenever any of a train's length is level with it. A train starts before it has folded or reached any stall, and doesn't count as gone until it has reached them all and they're open again. And the compiler checks that moving a dragged word saves nothing.
+**Saving and loading**
+- A file is made with every market's words and stars and every prize fair's tries, and its text reads back as just that. A text is accepted exactly when it reads as such a file and passes a check of its shape. That the page's own files pass that check is only tested.
+- A load gives each market in the file the file's words and the better stars, and leaves every other market's as they were.
+- A load never gives back or rewrites a try, or changes a decided result. A prize fair that has no tries, or just the first of the file's, ends up with exactly the file's.
+- A load makes up no try, counts none more often than one of the two browsers used it, and leaves none of the file's out while the result is undecided. Which tries count as the same, and their order when both browsers have their own, are only tested.
+
+It's also proved, in site/src/scene/journey.stet, that a row counts as folded whenever any of a train's length is level with it. A train starts before it has folded or reached any stall, and doesn't count as gone until it has reached them all and they're open again. And the compiler checks that moving a dragged word saves nothing, and that "Save progress" writes nothing to the browser's storage.
 
 The proofs stop at those functions, and take the dictionary as it's given. These are only tested:
 - That a number goes on giving the same fair or prize fair. The tests hold fingerprints of 334 fairs, 233 prize fairs and the word lists, and see that the browser makes the same fairs as the rules' own tests.
 - That each number gets a prize fair of its own. The tests try every word at every place in those from 0 to 1,000, those of 2027 and the largest, and count the answers of the first 30. Each of them opened in under 0.2 seconds when timed by hand in Chromium.
 - That the page counts and saves a try before it runs the trains or gives a hint, that it asks before a hint, and that tabs share their tries. A browser has no lock on its storage, so of two tries that are taken in different tabs within a few milliseconds, one could be lost.
+- That the page saves all that the browser has, keeps all of a load or none of it, says why one is refused, and shows one in every tab. As with tries, what another tab saves within a few milliseconds of a load could be lost. A browser that's killed between a load's two writes could keep its tries without its words, and loading again mends that.
+- That a year's 742 markets can be saved and loaded. Timed by hand in Chromium, each took about 0.1 seconds or less, and eleven years' took under 0.6. Closing the chooser without a file was tried by hand too, since a test can't.
 - What "Copy result" copies, what the calendar shows and opens, and that today's date is the player's own.
 - That the dictionary is read from the word lists, and a day's stalls from its map.
 - All that the page draws, including the timetable that's shown in advance, the awnings folding and coming back in order, the coins that are counted while a train runs, and what a hint says.
@@ -129,12 +139,12 @@ No test checks that the word lists are good English.
 ## The code
 | In site/src | What it has |
 |-|-|
-| rules/ | Folding, markets, moves, takings, finishes, hints, the days, the fairs, the prize fairs with their tries and streak, and the word lists. It has no vars or views |
+| rules/ | Folding, markets, moves, takings, finishes, hints, the days, the fairs, the prize fairs with their tries and streak, the file of progress, and the word lists. It has no vars or views |
 | rules/proofs/ | Why every number makes a fair, and why two hints a stall are enough. The page runs none of it |
-| state/ | The open market, dragging, the running trains, the address, saving, paying for tries, and sound |
+| state/ | The open market, dragging, the running trains, the address, saving, paying for tries, saving and loading a file, and sound |
 | scene/ | The picture of the market, and the timetable beside it |
 | panel/ | The cart, the buttons, the result, the tries and the dialogs |
 
-The page uses Stet's look, icons, dialog, toasts and shortcuts. It leaves two parts that might seem to fit:
+The page uses Stet's look, icons, dialog, toasts, shortcuts and the file button from uploads. It leaves two parts that might seem to fit:
 - extra/data_table, because the timetable's rows have to line up with the stalls in the picture, and mustn't be sorted, filtered or paged. The calendar is a grid of links, with no records to sort or filter.
 - extra/sortable, because a word is dropped at a column of a stall, and not at a place in a list.
