@@ -76,14 +76,14 @@ A hint is for the topmost stall that isn't right, and leads toward one finish. I
 When no finish keeps every right stall, a hint may take a word from one. It names the word and both stalls, and says that the market can't be finished with the word where it was. Sometimes either of two could stay, but not both, and then it adds "unless another stall changes instead". If the stall that lost its word is now the topmost that isn't right, the next hint is for that one.
 
 ## The rules, and how they're kept
-These are proved of the code in site/src/rules, for every call that returns.
+These are proved of the rules' own code, in site/src/rules, whenever it gives an answer. What the page hands to that code, and how it shows and keeps the answers, is only tested.
 
 **Trains and markets**
-- A train hides exactly the letters within its width, which is centered on the rails, apart from an even train's odd letter on the inside of the bend. The stall reads as the letters to its left and then those to its right, and putting the hidden ones back gives the same word.
+- A train hides exactly the letters within its width. It's centered on the rails, except that one of even width hangs over the inside of a bend, or toward the middle of the market on a straight. The stall reads as the letters to its left and then those to its right, and putting the hidden ones back gives the same word.
 - Each of a market's trains is wider and later than the one before, and covers all the columns that the earlier ones did.
-- Every row has a word on the cart that fits it and survives all of its trains, and no two rows need the same one. This is checked whenever a market is made, and the proof is that a market gets past that check exactly when it's so.
-- All twelve days get past it, which the build works out by making them.
-- Every number makes a fair, with five stalls and seven different words. This rests on one fact about the word lists: for each timetable and each stall that a fair can have, there are enough answers and spares to fall back on. A test tries every case of that, by a survey that's proved to pass only if it's so. Making a fair always ends, and never panics.
+- Every row has a word on the cart that fits it and survives all of its trains, and no two rows need the same one. This is checked whenever a market is made, and the check is proved to be right.
+- All twelve days pass that check.
+- Every number makes a fair, with five stalls and seven different words. The proof assumes that the word lists have enough answers and spares for every timetable and stall, and a test tries every case of that. Making a fair never hangs or crashes.
 - Exactly five of a fair's words can last the day, and its answers fold to everyday words.
 
 **Moves**
@@ -100,32 +100,33 @@ These are proved of the code in site/src/rules, for every call that returns.
 **Hints**
 - Until every stall is right there's always a hint, and it's for the topmost stall that isn't.
 - Following the hints wins three stars from any arrangement of any market, with at most two hints for each stall.
-- While the market can be finished around all the right stalls, a hint disturbs none of them, and its word, or the fold that it slides to, is part of such a finish. It slides the stall's own word whenever that word can be.
+- While the market can be finished around all the right stalls, a hint disturbs none of them, and its word, or the fold that it slides to, is part of such a finish. If the word that's already on the stall can be part of one, the hint slides that word.
 - Otherwise it leads toward a finish that undoes the fewest right stalls.
 - A hint that lays a word leaves its fold to be found, unless the word lasts wherever it's slid.
-- A hint is marked as taking a right stall's word exactly when it does, and with that stall.
+- A hint always knows whether it takes a right stall's word, and from which stall.
 
 **Prize fairs**
-- A prize fair has five stalls, nine different words and at least two trains. Every way to finish it gives each stall the same word, and its answers fold to everyday words. At least two answers would last on another stall, at most one is right when it's laid with its middle over the rails, and each spare gets past the first train somewhere. This is checked whenever one is made, and the proof is that a market gets past that check exactly when it's so. That the check lays an answer just where a click would is only tested.
-- Making a prize fair always ends, and gives one that has got past that check. A number whose 1,000 draws all failed would be given prize fair 0, which the build works out by making it. No number is known to need that.
+- A prize fair has five stalls, nine different words and at least two trains. Every way to finish it gives each stall the same word, and its answers fold to everyday words. At least two answers would last on another stall, at most one is right when it's laid with its middle over the rails, and each spare gets past the first train somewhere. This is checked whenever one is made, and the check is proved to be right. That the check lays an answer just where a click would is only tested.
+- Every number gives a prize fair that passes that check. If 1,000 attempts at making one all failed, the number would be given prize fair 0. No number is known to need that.
 - There are never more than three tries, and none after a win. Counting a run or a hint never gives back or rewrites a try, changes a decided result, or touches another prize fair's tries.
-- Until the result is decided, a hint uses a try, and a run uses one exactly when every stall has a word and no earlier run had that arrangement. Such a run notes which stalls trade all day, and wins a rosette exactly when they all do.
+- Until the result is decided, a hint uses a try, and a run uses one exactly when every stall has a word and no earlier run had that arrangement. Such a run notes which stalls trade all day, and wins a rosette exactly when they all do. That the record of all prize fairs is given that same run, with the right date, is only tested.
 - The result is Gold, Silver or Bronze exactly when the first, second or third try won, and "No rosette" exactly when three didn't.
 - The streak is the whole row of dates whose rosettes were won on or before them, and ends today, or yesterday while today is undecided. Finding a date's prize fair by its number is only tested.
 
 **Saving and loading**
-- A file is made with every market's words and stars and every prize fair's tries, and its text reads back as just that. A text is accepted exactly when it reads as such a file and passes a check of its shape. That the page's own files pass that check is only tested.
+- A file keeps all the words, stars and tries that the page puts in it, and a load that accepts the file reads them back unchanged. That the page puts in all that's been played and nothing else, that its own files are accepted, and that one of the wrong shape is refused, are only tested.
 - A load gives each market in the file the file's words and the better stars, and leaves every other market's as they were.
-- A load never gives back or rewrites a try, or changes a decided result. A prize fair that has no tries, or just the first of the file's, ends up with exactly the file's.
+- A load never gives back or rewrites a try that was used in this browser, or changes a result that's decided here. The file's result has no such promise: tries that were used here can lower it, or turn it into "No rosette".
+- A prize fair ends up with exactly the file's tries if it had none here, or if the file carries on from the ones that it had.
 - A load makes up no try, counts none more often than one of the two browsers used it, and leaves none of the file's out while the result is undecided. Which tries count as the same, and their order when both browsers have their own, are only tested.
 
 It's also proved, in site/src/scene/journey.stet, that a row counts as folded whenever any of a train's length is level with it. A train starts before it has folded or reached any stall, and doesn't count as gone until it has reached them all and they're open again. And the compiler checks that moving a dragged word saves nothing, and that "Save progress" writes nothing to the browser's storage.
 
-The proofs stop at those functions, and take the dictionary as it's given. These are only tested:
+The proofs take the dictionary as it's given. These are only tested:
 - That a number goes on giving the same fair or prize fair. The tests hold fingerprints of 334 fairs, 233 prize fairs and the word lists, and see that the browser makes the same fairs as the rules' own tests.
 - That each number gets a prize fair of its own. The tests try every word at every place in those from 0 to 1,000, those of 2027 and the largest, and count the answers of the first 30. Each of them opened in under 0.2 seconds when timed by hand in Chromium.
 - That the page counts and saves a try before it runs the trains or gives a hint, that it asks before a hint, and that tabs share their tries. A browser has no lock on its storage, so of two tries that are taken in different tabs within a few milliseconds, one could be lost.
-- That the page saves all that the browser has, keeps all of a load or none of it, says why one is refused, and shows one in every tab. As with tries, what another tab saves within a few milliseconds of a load could be lost. A browser that's killed between a load's two writes could keep its tries without its words, and loading again mends that.
+- That the page saves all that the browser has, keeps all of a load or none of it, says why one is refused, and shows one in every tab. REVIEWS.md has a case where this goes wrong, in a tab that has once failed to save. As with tries, what another tab saves within a few milliseconds of a load could be lost. A browser that's killed between a load's two writes could keep its tries without its words, and loading again mends that.
 - That a year's 742 markets can be saved and loaded. Timed by hand in Chromium, each took about 0.1 seconds or less, and eleven years' took under 0.6. Closing the chooser without a file was tried by hand too, since a test can't.
 - What "Copy result" copies, what the calendar shows and opens, and that today's date is the player's own.
 - That the dictionary is read from the word lists, and a day's stalls from its map.
