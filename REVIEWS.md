@@ -40,3 +40,31 @@ I saw each of these. All but the last are deliberate, or are gaps that README.md
 - **Two hints that are agreed to in two tabs at the same instant** used one try. It took a script to do that.
 - **An edited file is believed.** One that said only that day 12 had three stars gave it them.
 - **On a phone that's held sideways, the cart's panel hides nearly all of a prize fair.** At 844 by 340, after a losing run, it left 43 pixels for the market, and a word is 53 tall. No ticket names that size.
+
+## 9 January 2027, second review, of commit 1106100
+The code is the same as above, so those findings stand. I played the released site in Chromium, and looked where that review hadn't:
+- Dragging after a run or a hint, with two fingers, and with a second mouse button. Keys and Back while a dialog is open.
+- Tabs that are hidden, frozen or brought back by Back from another site, storage that's blocked, and a browser that's killed.
+- Four far-off time zones, and a run across midnight.
+- Saving and loading the largest prize fairs, and files with a byte order mark, new spacing, a fourth try or a try after a win.
+- Dark mode and high contrast.
+- 600 prize fairs and 400 fairs numbered from 1,001 to 99,999, read off the page and solved by a separate program. Each could be won with everyday words, and each prize fair had one solution.
+
+### Bugs
+**1. After a run, dragging a word along its stall can put it on the stall above, and knock that stall's word off.**
+
+Input, on a phone at 390 by 700:
+1. Open `?prize=20270109`. Lay FLAVOUR, BATTLED, SALUTING, BUSKING and SPARERS from the top, with L, L, U, K and E over the rails.
+2. Run the trains. The page says "4 of 5 stalls traded all day."
+3. Scroll to the bottom, so that stall 5 is clear of the cart.
+4. Touch the middle of SPARERS, drag it one awning straight to the left, and let go.
+
+Right answer: SPARERS slides one column on stall 5, and nothing else moves, which makes every stall right. The finger went only sideways, and SPEC.md has the player slide words sideways to choose their letters. The same drag does just that without step 2, and at 1280 by 720.
+
+What it did: in the middle of the drag the whole market jumped down by 60 pixels, which is nearly a row. SPARERS landed on stall 4, stall 5 was left bare, and BUSKING, which was right, went back to the cart. No Undo was offered, and it was the same after a reload. No try was lost.
+
+It did the same at 360 by 640 and 390 by 844, and with no scrolling at 1024 by 768 and 960 by 1000, by mouse. Ordinary days have it too. At 1024 by 768, open `?day=5`, lay BOBCAT, SUNLIGHT, CHARIOT, MEADOW and BEDROOM from the top by clicks, and run the trains. Dragging MEADOW one awning to the right put it on stall 3 in place of CHARIOT.
+
+### For the owner to decide
+- **A browser that's killed can give back a try.** I killed Chromium one second after a losing run at `?prize=42`, and in another trial eight seconds after. Both times it reopened with the words laid and three tries left. Quitting it in the usual way kept the try. The ticket rules out only what's done on the page, and README.md mentions a killed browser only for loads.
+- **With a dark high-contrast theme, the railway can't be seen.** With forced colors on, day 2 had no rails or scenery, a bare stall didn't show where the trains cross it, and a laid word looked like the others on the cart. The timetable and the numbers on a laid word's awnings could still be read. No ticket asks for this.
