@@ -22,8 +22,8 @@ pub fn hinged(tab: BrowserTab, word: Str) -> Text {
   tab.texts(css("#laid-{word.lower_ascii()} .hinged")).join("")
 }
 
-// These go along the timetable's rows.
-pub fn readings(tab: BrowserTab) -> List<Text> { tab.texts(css("td .reading")) }
+// These go along the timetable's rows, which a phone shows below the stalls.
+pub fn readings(tab: BrowserTab) -> List<Text> { tab.texts(css(".entry .reading")) }
 
 pub fn verdicts(tab: BrowserTab) -> List<Text> { tab.texts(css("td .verdict")) }
 

@@ -1,5 +1,5 @@
-import test_tabs { BrowserTab, becomes_true, css, open_blank_tab, open_tab, wait }
-import ../helpers { Silence, hinged, lay, readings }
+import test_tabs { BoundingBox, BrowserTab, becomes_true, css, open_blank_tab, open_tab, wait }
+import ../helpers { Silence, award, fill, hinged, lay, readings, run_trains, tries_left }
 import ./speaker { Speaker }
 
 with test_tabs, Speaker = Silence {}
@@ -231,4 +231,105 @@ test "a drag doesn't undo a move that's made while a finger is on the word" {
   tab.finger_move(css("#board"), awning_at(tab, 3, 5).0, y)
   tab.finger_up()
   expect hinged(tab, "SPOON") == "PO" and hinged(tab, "BEARD") == "AR"
+}
+
+type Pointer = mouse | finger
+
+// A point in the window, which stays where it is even if the page moves under it.
+data Point { x: F64, y: F64 }
+
+fn middle(box: BoundingBox) -> Point {
+  Point { x: box.x + box.width / 2.0, y: box.y + box.height / 2.0 }
+}
+
+fn Pointer.press(self, tab: BrowserTab, at: Point) {
+  page = tab.bounding_box(css("html"))
+  if self == :finger {
+    return tab.finger_down(css("html"), at.x - page.x, at.y - page.y)
+  }
+
+  tab.point_at(css("html"), at.x - page.x, at.y - page.y)
+  tab.pointer_down()
+}
+
+fn Pointer.move(self, tab: BrowserTab, to: Point) {
+  page = tab.bounding_box(css("html"))
+  if self == :finger {
+    return tab.finger_move(css("html"), to.x - page.x, to.y - page.y)
+  }
+
+  tab.point_at(css("html"), to.x - page.x, to.y - page.y)
+}
+
+fn Pointer.release(self, tab: BrowserTab) {
+  if self == :finger { tab.finger_up() } else { tab.pointer_up() }
+}
+
+// Takes hold of a word, and moves it by `columns` in two goes. The market mustn't move meanwhile.
+fn begin_slide(tab: BrowserTab, pointer: Pointer, word: Str, columns: Int) {
+  wait(1s)
+  (board, from) = (tab.bounding_box(css("#board")), middle(tab.bounding_box(css("#laid-{word}"))))
+  pointer.press(tab, from)
+  for part in [0.7, 1.0] {
+    pointer.move(tab, Point { ..from, x: from.x + part * F64(60 * columns) * board.width / 700.0 })
+    expect tab.bounding_box(css("#board")) == board
+  }
+}
+
+// The word on each stall, from the top.
+fn stalls(tab: BrowserTab) -> List<Text> {
+  List.filled_by(5, row => tab.texts(css(".word.stall-{row}")).join("").replace(" ", ""))
+}
+
+test "after a run at a prize fair, a word that's dragged sideways slides on its own stall" {
+  set_time_limit(120s)
+  (pointer, width, height) = each(
+    (Pointer.finger, 390, 700),
+    (Pointer.finger, 360, 640),
+    (Pointer.finger, 390, 844),
+    (Pointer.mouse, 1024, 768),
+  )
+  tab = open_tab("/?prize=20270109")
+  tab.resize(width, height)
+  fill(tab, 20270109)
+  tab.click("Slide SPARERS right")
+  run_trains(tab)
+  before = readings(tab)
+  tab.scroll_by(css("#dock"), 0.0, 2000.0)
+  begin_slide(tab, pointer, "sparers", -1)
+  pointer.release(tab)
+  expect stalls(tab) == ["FLAVOUR", "BATTLED", "SALUTING", "BUSKING", "SPARERS"]
+  expect readings(tab) == before[..8] + ["SPARES", "SPA"] and tries_left(tab) == "2 tries left"
+  run_trains(tab)
+  expect award(tab) == "Silver"
+}
+
+test "after a run on an ordinary day, a drag lands where it was aimed, or is called off" {
+  set_time_limit(120s)
+  tab = open_tab("/?day=5")
+  tab.resize(1024, 768)
+  words: List<Text> = ["BOBCAT", "SUNLIGHT", "CHARIOT", "MEADOW", "BEDROOM"]
+  for row, word in words { lay(tab, word, row + 1) }
+  run_trains(tab)
+  begin_slide(tab, :mouse, "meadow", 1)
+  tab.pointer_up()
+  expect stalls(tab) == words and readings(tab)[6..8] == ["MEOW", "MOW"]
+
+  run_trains(tab)
+  second = middle(tab.bounding_boxes(css(".frame"))[1])
+  Pointer.mouse.press(tab, middle(tab.bounding_box("HAMSTER")))
+  for dx in [-40.0, 0.0] {
+    Pointer.mouse.move(tab, Point { ..second, x: second.x + dx })
+  }
+
+  tab.pointer_up()
+  expect stalls(tab) == ["BOBCAT", "HAMSTER", "CHARIOT", "MEADOW", "BEDROOM"]
+
+  run_trains(tab)
+  before = readings(tab)
+  begin_slide(tab, :mouse, "meadow", -1)
+  expect readings(tab) != before
+  tab.press("escape")
+  tab.pointer_up()
+  expect readings(tab) == before
 }
