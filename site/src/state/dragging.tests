@@ -1,5 +1,6 @@
+import random
 import test_tabs { BoundingBox, BrowserTab, becomes_true, css, open_blank_tab, open_tab, wait }
-import ../helpers { Silence, award, fill, hinged, lay, readings, run_trains, tries_left }
+import ../helpers { Silence, award, fill, hinged, lay, readings, run_trains, start_of, tries_left }
 import ./speaker { Speaker }
 
 with test_tabs, Speaker = Silence {}
@@ -265,15 +266,19 @@ fn Pointer.release(self, tab: BrowserTab) {
   if self == :finger { tab.finger_up() } else { tab.pointer_up() }
 }
 
-// Takes hold of a word, and moves it by `columns` in two goes. The market mustn't move meanwhile.
-fn begin_slide(tab: BrowserTab, pointer: Pointer, word: Str, columns: Int) {
+// Takes hold of a word and moves it by `columns`, with a pause for `meanwhile` on the way. The
+// market mustn't move.
+fn begin_slide(tab: BrowserTab, pointer: Pointer, word: Str, columns: Int, meanwhile: fn()) {
   wait(1s)
   (board, from) = (tab.bounding_box(css("#board")), middle(tab.bounding_box(css("#laid-{word}"))))
+  distance = F64(60 * columns) * board.width / 700.0
   pointer.press(tab, from)
-  for part in [0.7, 1.0] {
-    pointer.move(tab, Point { ..from, x: from.x + part * F64(60 * columns) * board.width / 700.0 })
-    expect tab.bounding_box(css("#board")) == board
-  }
+  pointer.move(tab, Point { ..from, x: from.x + 0.7 * distance })
+  expect tab.bounding_box(css("#board")) == board
+  meanwhile()
+  expect tab.bounding_box(css("#board")) == board
+  pointer.move(tab, Point { ..from, x: from.x + distance })
+  expect tab.bounding_box(css("#board")) == board
 }
 
 // The word on each stall, from the top.
@@ -296,7 +301,7 @@ test "after a run at a prize fair, a word that's dragged sideways slides on its 
   run_trains(tab)
   before = readings(tab)
   tab.scroll_by(css("#dock"), 0.0, 2000.0)
-  begin_slide(tab, pointer, "sparers", -1)
+  begin_slide(tab, pointer, "sparers", -1, () => {})
   pointer.release(tab)
   expect stalls(tab) == ["FLAVOUR", "BATTLED", "SALUTING", "BUSKING", "SPARERS"]
   expect readings(tab) == before[..8] + ["SPARES", "SPA"] and tries_left(tab) == "2 tries left"
@@ -311,7 +316,7 @@ test "after a run on an ordinary day, a drag lands where it was aimed, or is cal
   words: List<Text> = ["BOBCAT", "SUNLIGHT", "CHARIOT", "MEADOW", "BEDROOM"]
   for row, word in words { lay(tab, word, row + 1) }
   run_trains(tab)
-  begin_slide(tab, :mouse, "meadow", 1)
+  begin_slide(tab, :mouse, "meadow", 1, () => {})
   tab.pointer_up()
   expect stalls(tab) == words and readings(tab)[6..8] == ["MEOW", "MOW"]
 
@@ -327,9 +332,62 @@ test "after a run on an ordinary day, a drag lands where it was aimed, or is cal
 
   run_trains(tab)
   before = readings(tab)
-  begin_slide(tab, :mouse, "meadow", -1)
+  begin_slide(tab, :mouse, "meadow", -1, () => {})
   expect readings(tab) != before
   tab.press("escape")
   tab.pointer_up()
   expect readings(tab) == before
+}
+
+// What can change the panel beside the market.
+type Deed = run | win | hint | slide | nothing
+
+// This is done by keys, so it needs no pointer, and the top stall's word stands in for any other.
+fn carry_out(tab: BrowserTab, deed: Deed) {
+  match deed {
+    :run => for _ in 0..2 { tab.press("r") }
+    :win => {
+      while not tab.is_visible("Every stall is ready for the trains.") { carry_out(tab, :hint) }
+      carry_out(tab, :run)
+    }
+    :hint => {
+      tab.press("h")
+      if tab.is_visible("Use a try") { tab.press_in("Use a try", "enter") }
+    }
+    :slide => {
+      top = css(".word.stall-0")
+      is_at_left = tab.attribute(top, "aria-valuenow") == tab.attribute(top, "aria-valuemin")
+      tab.press_in(top, if is_at_left { "right" } else { "left" })
+    }
+    :nothing => {}
+  }
+}
+
+const windows = [(320, 568), (390, 700), (768, 1024), (960, 1000), (1024, 768), (1280, 720)]
+
+test "the market stays still while a word is held, whatever came before or goes on in another tab" {
+  set_time_limit(120s)
+  (i, prize) = (each(0..windows.size), 20270109)
+  var rng = random.new(i)
+  (tab, other) = (open_tab("/?prize={prize}"), open_tab("/?prize={prize}"))
+  tab.resize(windows[i].0, windows[i].1)
+  fill(other, prize, wrong: [4])
+  var deeds = Deed.all[..] + Deed.all
+  rng.shuffle(edit deeds)
+  for deed in deeds {
+    carry_out(tab, deed)
+
+    // The last stall is in sight at the foot of the page, where a shorter page would scroll.
+    tab.scroll_by(css("#dock"), 0.0, 2000.0)
+    (before, pointer) = (stalls(tab), Pointer.all[rng.below(2)])
+    word = before[4].lower_ascii()
+    start = start_of(tab, word)
+    step = if tab.is_visible("Slide {before[4]} left") { -1 } else { 1 }
+    elsewhere = [Deed.nothing, :slide, :run][rng.below(3)]
+    begin_slide(tab, pointer, word, step, () => carry_out(other, elsewhere))
+    others = readings(tab)[..8]
+    pointer.release(tab)
+    expect stalls(tab) == before and readings(tab)[..8] == others
+    expect start_of(tab, word) == start + step
+  }
 }
