@@ -74,7 +74,9 @@ main {
 .dock {
   grid-area: dock;
   display: grid;
+  align-content: start;
   gap: 14px;
+  box-sizing: border-box;
   padding: 18px;
   border-radius: 12px;
   background: var(--paper);
@@ -82,6 +84,7 @@ main {
 }
 
 .dock:has(:global(.tries)) { gap: 10px; }
+.dock.held { height: calc(var(--held-height) * 1px); overflow: clip; }
 
 .caption { margin: 0; color: var(--faint-ink); font-size: 0.9rem; }
 
@@ -113,6 +116,7 @@ main {
   .dock {
     position: sticky;
     bottom: 0;
+    align-content: end;
     gap: 10px;
     padding: 12px 10px;
     border-radius: 14px 14px 0 0;

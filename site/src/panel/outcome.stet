@@ -23,7 +23,7 @@ pub view Outcome() {
 }
 
 view Result() {
-  game = play.game
+  game = play.settled
 
   <div class="result" class.won={service.is_won}>
     <StarRow stars={takings.stars(game)}/>

@@ -7,13 +7,16 @@ import ./service
 // A press that moves fewer pixels than this is a click.
 const slack = 6.0
 
-data Grip { word: Text, pointer: Int, from_x: F64, from_y: F64 }
+data Grip { word: Text, pointer: Int, from_x: F64, from_y: F64, dock_height: F64 }
 
 // A word that's being dragged and isn't over a stall. Its position is in the window's pixels.
 pub data Loose { word: Text, x: F64, y: F64 }
 
 var grip: Grip? = none
 pub var loose: Loose? = none
+
+// Where the market lies depends on the dock's height, so that's kept as it is while a word is held.
+pub live dock_height = @grip?.dock_height
 
 // This stays true after the drop, since the browser then sends a click too.
 var has_moved = false
@@ -25,8 +28,15 @@ pub fn is_click(event: PointerEvent) -> Bool { event.click_count == 0 or not @ha
 
 pub fn press(word: Str, event: PointerEvent) {
   if event.button != 0 or service.is_running or @grip is not none { return }
+  dock = page.rect("#dock") else return
   @has_moved = false
-  @grip = Grip { word, pointer: event.id, from_x: event.client_x, from_y: event.client_y }
+  @grip = Grip {
+    word,
+    pointer: event.id,
+    from_x: event.client_x,
+    from_y: event.client_y,
+    dock_height: dock.height,
+  }
 }
 
 pub fn move(event: PointerEvent) {

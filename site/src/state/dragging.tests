@@ -391,3 +391,14 @@ test "the market stays still while a word is held, whatever came before or goes 
     expect start_of(tab, word) == start + step
   }
 }
+
+test "a result stays as it was while a word is dragged, and goes when that's dropped" {
+  tab = open_tab("/")
+  run_trains(tab)
+  shown = tab.texts(css(".result > *"))
+  expect shown.has("3 of 9 coins")
+  begin_slide(tab, :mouse, "planet", 1, () => {})
+  expect readings(tab) != ["PLANT", "PLAT"] and tab.texts(css(".result > *")) == shown
+  tab.pointer_up()
+  expect tab.count(css(".result")) == 0
+}

@@ -14,7 +14,7 @@ import ./travel
 pub var outing = travel.destination()
 
 // The words as the player's last move left them.
-var settled = progress.resume(@outing)
+pub var settled = progress.resume(@outing)
 
 // Where a word that's being dragged would land. It's only shown there, so a word that it passes
 // over isn't knocked off its stall.

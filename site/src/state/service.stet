@@ -23,9 +23,9 @@ pub var card_at_start: Card? = none
 // The stalls as the trains last found them.
 var judged: List<Placement?> = []
 
-// Whether the whole market is still as it was when the last train left.
-pub live has_result = not @is_running and @judged == play.game.rows
-pub live is_won = @has_result and takings.stars(play.game) == 3
+// Whether there's been no move since the last train left. A drag isn't one until it's dropped.
+pub live has_result = not @is_running and @judged == play.settled.rows
+pub live is_won = @has_result and takings.stars(play.settled) == 3
 
 // The columns that are folded away in a row just now.
 pub fn folded_span(row: Int) -> Span? {
