@@ -74,3 +74,9 @@ pub fn buy_hint(tab: BrowserTab) {
   tab.click("Hint")
   tab.click("Use a try")
 }
+
+// This starts and ends with Markets closed.
+pub fn save_file(tab: BrowserTab) -> Text {
+  for button in ["Markets", "Save progress", "Close"] { tab.click(button) }
+  tab.downloads().last()?.text() else panic("nothing was downloaded")
+}

@@ -1,6 +1,8 @@
 import random { Rng }
-import test_tabs { BrowserTab, css, open_tab }
-import ../helpers { Silence, lay, readings, run_trains }
+import test_tabs { BrowserTab, css, open_tab, wait }
+import ../helpers { Silence, lay, readings, run_trains, save_file, start_of }
+import ../rules/backup { Backup }
+import ../rules/prize_record { Record }
 import ./speaker { Speaker }
 
 with test_tabs, Speaker = Silence {}
@@ -76,4 +78,135 @@ test "words that can't be saved stay on the market, and the player is told" {
   run_trains(tab)
   expect tab.count(css(".word")) == 3
   expect tab.is_visible("Your changes couldn't be saved on this device.")
+}
+
+// What one tab hasn't saved of one day.
+data Owed { words: List<SavedWord>? = none, stars: Stars = 0 }
+
+// README.md's rules for tabs that can't always save. `kept` is by day, and `owed` by tab and day.
+data Model {
+  kept: Map<Int, SavedMarket> = Map(),
+  owed: Map<(Int, Int), Owed> = Map(),
+  has_room: Bool = true,
+}
+
+fn Model.seen(self, tab: Int, day: Int) -> SavedMarket {
+  (kept, owed) = (@kept.get(day) else SavedMarket {}, @owed.get((tab, day)) else Owed {})
+  SavedMarket { best: max(kept.best, owed.stars), words: owed.words else kept.words }
+}
+
+fn Model.keep(edit self, day: Int, market: SavedMarket) {
+  if @kept.get(day)?.words != market.words {
+    for tab in 0..3 {
+      if edit @owed.get((tab, day)) is some(owed) { owed.words = none }
+    }
+  }
+
+  @kept[day] = SavedMarket { ..market, best: max(market.best, @kept.get(day)?.best else 0) }
+}
+
+fn Model.save(edit self, tab: Int) {
+  if not @has_room { return }
+  for day in [2, 3] {
+    if @owed.has((tab, day)) { @keep(day, @seen(tab, day)) }
+    _ = @owed.swap_remove((tab, day))
+  }
+}
+
+fn laid_words(tab: BrowserTab) -> List<SavedWord> {
+  var laid = List<SavedWord>()
+  for row in 0..4 {
+    [letters] = tab.texts(css(".word.stall-{row}")) else continue
+    word = letters.replace(" ", "").lower_ascii()
+    laid.push(SavedWord { word, row, start: start_of(tab, word) })
+  }
+
+  laid
+}
+
+type Step = move | clear | run | other_day | load | reload | fill_or_make_room
+
+const steps = [
+  Step.move,
+  :move,
+  :move,
+  :move,
+  :clear,
+  :run,
+  :run,
+  :other_day,
+  :load,
+  :reload,
+  :fill_or_make_room,
+  :fill_or_make_room,
+]
+
+const loaded = SavedMarket { best: 1, words: [SavedWord { word: "petal", row: 0, start: 3 }] }
+
+fn day_of(tab: BrowserTab) -> Int {
+  if tab.address() == "/?day=2" { 2 } else { 3 }
+}
+
+fn press_to_move(tab: BrowserTab, number: Int, button: Str, edit model: Model) {
+  before = laid_words(tab)
+  if tab.is_enabled(button) { tab.click(button) }
+  if laid_words(tab) == before { return }
+  model.owed.get_or_insert((number, day_of(tab)), Owed {}).words = laid_words(tab)
+  model.save(number)
+}
+
+fn take_step(tab: BrowserTab, number: Int, step: Step, edit model: Model) {
+  match step {
+    :move => for _ in 0..3 { press_to_move(tab, number, "Hint", edit model) }
+    :clear => press_to_move(tab, number, "Clear", edit model)
+    :run => if tab.is_enabled("Run the trains") {
+      run_trains(tab)
+      stars = Stars.of(tab.count(css(".result .stars .won"))) else panic("too many stars")
+      edit owed = model.owed.get_or_insert((number, day_of(tab)), Owed {})
+      owed.stars = max(owed.stars, stars)
+      model.save(number)
+    }
+    :other_day => {
+      tab.click("Markets")
+      tab.click(css(".ticket[href='?day={5 - day_of(tab)}']"))
+    }
+    :load => {
+      file = Backup.of(Progress { markets: Map.of([loaded], it => ("day 2", it)) }, Record())
+      tab.add_file("file.json", "application/json", file.text())
+      tab.click("Markets")
+      tab.type(css("input[type=file]"), "file.json")
+      tab.click("Close")
+      model.save(number)
+      if model.has_room { model.keep(2, loaded) }
+    }
+    :reload => {
+      tab.reload()
+      model.owed.retain((key, _) => key.0 != number)
+    }
+    :fill_or_make_room => {
+      model.has_room = not model.has_room
+      tab.set_storage_full(not model.has_room)
+    }
+  }
+}
+
+test "three tabs keep, show and put in a file all that they should, as storage fills and empties" {
+  set_time_limit(120s)
+  var rng = random.new(each(0..6)), model = Model {}
+  tabs = [open_tab("/?day=2"), open_tab("/?day=2"), open_tab("/?day=3")]
+  for _ in 0..40 {
+    number = rng.below(3)
+    take_step(tabs[number], number, steps[rng.below(steps.size)], edit model)
+    for i, tab in tabs { expect laid_words(tab) == model.seen(i, day_of(tab)).words }
+
+    // A browser drops a tab's downloads after the tenth in a second.
+    wait(1s)
+    saver = rng.below(3)
+    file = Backup.read(save_file(tabs[saver])).progress
+    stored = json.decode<Progress>(tabs[0].stored(:local, "railway-market") else "\{}")
+    for day in [2, 3] {
+      expect (file.markets.get("day {day}") else SavedMarket {}) == model.seen(saver, day)
+      expect stored.markets.get("day {day}") == model.kept.get(day)
+    }
+  }
 }

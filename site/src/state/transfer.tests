@@ -3,19 +3,13 @@ import json
 import test_tabs { BrowserTab, css, open_blank_tab, open_tab, role, wait }
 import time
 import ../helpers {
-  Silence, award, buy_hint, fill, lay, readings, run_trains, tries_left, tries_used,
+  Silence, award, buy_hint, fill, lay, readings, run_trains, save_file, tries_left, tries_used,
 }
 import ../rules/outings { number_of }
 import ./speaker { Speaker }
 
 // These tests start at 09:00 UTC on 9 January 2027.
 with Clock = FakeClock { ms: 1_799_485_200_000 }, test_tabs, Speaker = Silence {}
-
-// This starts and ends with Markets closed.
-fn save_file(tab: BrowserTab) -> Text {
-  for button in ["Markets", "Save progress", "Close"] { tab.click(button) }
-  tab.downloads().last()?.text() else panic("nothing was downloaded")
-}
 
 fn all_stored(tab: BrowserTab) -> List<(Text, Text?)> {
   tab.stored_keys(:local).map(key => (key, tab.stored(:local, key)))
