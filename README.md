@@ -60,9 +60,15 @@ The ticket doesn't say what a load does to a prize fair that already has tries h
 - If both browsers used tries of their own, they add up. A losing run here and Gold in the file come to Silver, and two of them and Silver in the file come to "No rosette".
 - A run that both have counts once, whatever its date. Hints can't be told apart, so one here and one in the file count as one. Loading a file twice is the same as loading it once.
 
-Moves that a full browser couldn't keep are in a saved file all the same. A load first tries again to keep them, and is refused if it can't.
-
 A file is trusted as the browser's own storage is, so one that's been edited can claim stars or a rosette that weren't won.
+
+## When the browser is full
+Words and stars that can't be saved stay in their tab until it's closed or reloaded, and the page warns of that. This must always hold:
+- One tab's failed save never loses what another saved, or leaves it out of a file.
+
+The tab goes on showing what other tabs save, and its file has both that and its own unsaved progress, with or without room. Its next move, finished run or load tries again to save it all, and a load is refused if that fails.
+
+Where two tabs have changed the same market, it keeps the better stars, and **saved words win over unsaved ones**: as soon as another tab saves new words for a market, they replace this tab's unsaved words there.
 
 ## Hints
 A stall is *right* when it would trade all day, whether or not the trains have run. A *finish* makes every stall right, and most markets have several.
@@ -120,6 +126,7 @@ These are proved of the rules' own code, in site/src/rules, whenever it gives an
 - A load never gives back or rewrites a try that was used in this browser, or changes a result that's decided here. The file's result has no such promise: tries that were used here can lower it, or turn it into "No rosette".
 - A prize fair ends up with exactly the file's tries if it had none here, or if the file carries on from the ones that it had.
 - A load makes up no try, counts none more often than one of the two browsers used it, and leaves none of the file's out while the result is undecided. Which tries count as the same, and their order when both browsers have their own, are only tested.
+- Joining a tab's unsaved progress to what's saved drops no market from either, keeps the better stars, and leaves the markets that the tab hasn't played just as they're saved. It takes the saved words if they've changed since the tab last knew them, and otherwise the tab's. That the page joins the newest of both, whenever it shows, saves or writes a file, is only tested.
 
 It's also proved, in site/src/scene/journey.stet, that a row counts as folded whenever any of a train's length is level with it. A train starts before it has folded or reached any stall, and doesn't count as gone until it has reached them all and they're open again. And the compiler checks that moving a dragged word saves nothing, and that "Save progress" writes nothing to the browser's storage.
 
@@ -127,7 +134,7 @@ The proofs take the dictionary as it's given. These are only tested:
 - That a number goes on giving the same fair or prize fair. The tests hold fingerprints of 334 fairs, 233 prize fairs and the word lists, and see that the browser makes the same fairs as the rules' own tests.
 - That each number gets a prize fair of its own. The tests try every word at every place in those from 0 to 1,000, those of 2027 and the largest, and count the answers of the first 30. Each of them opened in under 0.2 seconds when timed by hand in Chromium.
 - That the page counts and saves a try before it runs the trains or gives a hint, that it asks before a hint, and that tabs share their tries. A browser has no lock on its storage, so of two tries that are taken in different tabs within a few milliseconds, one could be lost.
-- That the page saves all that the browser has, keeps all of a load or none of it, says why one is refused, and shows one in every tab. REVIEWS.md has a case where this goes wrong, in a tab that has once failed to save. As with tries, what another tab saves within a few milliseconds of a load could be lost. A browser that's killed between a load's two writes could keep its tries without its words, and loading again mends that.
+- That the page saves all that the browser has, keeps all of a load or none of it, says why one is refused, and shows one in every tab. As with tries, what another tab saves within a few milliseconds of a load could be lost. A browser that's killed between a load's two writes could keep its tries without its words, and loading again mends that.
 - That a year's 742 markets can be saved and loaded. Timed by hand in Chromium, each took about 0.1 seconds or less, and eleven years' took under 0.6. Closing the chooser without a file was tried by hand too, since a test can't.
 - What "Copy result" copies, what the calendar shows and opens, and that today's date is the player's own.
 - That the dictionary is read from the word lists, and a day's stalls from its map.
@@ -141,7 +148,7 @@ No test checks that the word lists are good English.
 ## The code
 | In site/src | What it has |
 |-|-|
-| rules/ | Folding, markets, moves, takings, finishes, hints, the days, the fairs, the prize fairs with their tries and streak, the file of progress, and the word lists. It has no vars or views |
+| rules/ | Folding, markets, moves, takings, finishes, hints, the days, the fairs, the prize fairs with their tries and streak, unsaved progress, the file of progress, and the word lists. It has no vars or views |
 | rules/proofs/ | Why every number makes a fair, and why two hints a stall are enough. The page runs none of it |
 | state/ | The open market, dragging, the running trains, the address, saving, paying for tries, saving and loading a file, and sound |
 | scene/ | The picture of the market, and the timetable beside it |

@@ -67,7 +67,14 @@ view Page() {
           <Timetable/>
         </div>
       </div>
-      <section id="dock" class="dock" class.running={service.is_running} class.held={dragging.dock_height is not none} style.--held-height={dragging.dock_height} aria-label="Your words">
+      <section
+        id="dock"
+        class="dock"
+        class.running={service.is_running}
+        class.held={dragging.dock_height is not none}
+        style.--held-height={dragging.dock_height}
+        aria-label="Your words"
+      >
         if prizes.card is some(card) {
           <Tries card={card}/>
         } else {

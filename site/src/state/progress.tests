@@ -80,6 +80,50 @@ test "words that can't be saved stay on the market, and the player is told" {
   expect tab.is_visible("Your changes couldn't be saved on this device.")
 }
 
+test "the warning goes once all is saved, and comes again if another save fails" {
+  tab = open_tab("/?day=2")
+  for is_full in [true, false, true] {
+    tab.set_storage_full(is_full)
+    tab.click("Hint")
+    expect tab.is_visible("Your changes couldn't be saved on this device.") == is_full
+  }
+}
+
+test "words that have given way don't return when the saved ones change back" {
+  (tab, other) = (open_tab("/?day=2"), open_tab("/?day=2"))
+  lay(other, "FLOUR", 1)
+  tab.set_storage_full(true)
+  lay(tab, "CASTLE", 3)
+  tab.set_storage_full(false)
+  lay(other, "PETAL", 2)
+  other.click("Take back PETAL")
+  run_trains(tab)
+  for each_tab in [tab, other] {
+    expect laid_words(each_tab).map(it => copy it.word) == ["flour"]
+  }
+}
+
+test "a tab that failed to save keeps what another saved, even if it hasn't heard of that" {
+  (tab, other) = (open_tab("/?day=2"), open_tab("/?day=3", browser: "other"))
+  tab.set_storage_full(true)
+  lay(tab, "FLOUR", 1)
+  tab.set_storage_full(false)
+  lay(other, "MARKET", 1)
+  tab.store(:local, slot_key, other.stored(:local, slot_key), is_heard: false)
+  lay(tab, "PETAL", 2)
+  tab.reload()
+  expect tab.is_visible("FLOUR on stall 1") and tab.is_visible("PETAL on stall 2")
+  tab.visit("/?day=3")
+  expect tab.is_visible("MARKET on stall 1")
+}
+
+test "progress that can't be read is put aside by a move, and not written over" {
+  tab = open_tab("/?day=2")
+  tab.store(:local, slot_key, "scribble")
+  lay(tab, "FLOUR", 1)
+  expect tab.stored(:local, "{slot_key}.unread") == "scribble"
+}
+
 // What one tab hasn't saved of one day.
 data Owed { words: List<SavedWord>? = none, stars: Stars = 0 }
 

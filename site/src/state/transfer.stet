@@ -24,7 +24,7 @@ pub action load(file: File) {
 }
 
 fn keep(loaded: Backup) -> Bool {
-  // A slot that has unsaved moves wouldn't hear of the load.
+  // Unsaved moves go first, so that the file's words replace them as they do any others.
   if not progress.save_what_is_owed() { return false }
 
   // The tries go first, so that a file's answers never get here without the tries that found them.
