@@ -1,3 +1,4 @@
+import random
 import test_tabs { BoundingBox, BrowserTab, css, open_tab, wait }
 import ../helpers { Silence, buy_hint, fill, run_trains }
 import ../state/speaker { Speaker }
@@ -90,4 +91,22 @@ test "on a phone that's held sideways, the busiest day can be seen and played" {
   for _ in 0..10 { window.tab.press("h") }
   run_trains(window.tab)
   window.expect_playable()
+}
+
+test "the market can be seen and played in any window from 667 by 331, with the cart at its tallest" {
+  set_time_limit(120s)
+  band = each(0..4)
+  var rng = random.new(band)
+  tab = open_tab("/?prize=42")
+  fill(tab, 42)
+  run_trains(tab)
+  tab.click("Hint")
+
+  // Each band of heights is tried at the widths where the layout changes, and at two others.
+  lowest = [331, 465, 600, 735][band]
+  for width in [667, 899, 900, 667 + rng.below(233), 900 + rng.below(500)] {
+    height = lowest + if width is 667 | 899 | 900 { 0 } else { rng.below(135) }
+    tab.resize(width, height)
+    Viewport { tab, width: F64(width), height: F64(height) }.expect_playable()
+  }
 }
