@@ -217,3 +217,14 @@ test "a word leaves every key with Alt, Ctrl or Meta to the browser" {
     }
   }
 }
+
+test "a word on the cart that rises under the pointer stays under it, wherever that is on it" {
+  tab = open_tab("/")
+  (page, tag) = (tab.bounding_box(css("html")), tab.bounding_box("SPOON"))
+  y = tag.y - page.y + each(1.0, tag.height / 2.0, tag.height - 1.0)
+  for x in [20.0, 21.0, 22.0] {
+    tab.point_at(css("html"), tag.x + x, y)
+    wait(1s)
+    expect tab.count(css(".tag:hover")) == 1
+  }
+}
