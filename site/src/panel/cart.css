@@ -25,6 +25,8 @@
 }
 
 .tag:hover { translate: 0 -2px; }
+/* This fills the gap that it leaves, or a pointer on its bottom edge would make it flicker. */
+.tag:hover::after { content: ""; position: absolute; inset: 100% 0 -2px; }
 .tag[aria-pressed="true"] { translate: 0 -4px; background-color: var(--brass); }
 
 .tag.is-laid {
