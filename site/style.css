@@ -25,6 +25,11 @@ html { scroll-padding-bottom: 240px; }
   html:has(.tries) { scroll-padding-bottom: 420px; }
 }
 
+/* Held sideways, it has the cart beside the market, and only a stall's readings need the room. */
+@media (width < 900px) and (height < 600px) and (orientation: landscape) {
+  html, html:has(.tries) { scroll-padding-bottom: 60px; }
+}
+
 .train-milk { --train: #2a72b8; }
 .train-local { --train: #2b7f49; }
 .train-timber { --train: #bd5a14; }

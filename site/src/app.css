@@ -123,3 +123,30 @@ main {
     box-shadow: 0 -4px 14px #0004;
   }
 }
+
+/* A phone that's held sideways has no room for the dock below the market, so it goes beside it. */
+@media (width < 900px) and (height < 600px) and (orientation: landscape) {
+  .page { --dock-width: min(320px, 48vw); padding-left: var(--dock-width); }
+  .notice { display: flex; flex-wrap: wrap; align-items: center; gap: 0 12px; padding-bottom: 6px; }
+  .notice > :last-child { width: 100%; }
+
+  .dock {
+    position: fixed;
+    inset: 0 auto 0 0;
+    width: var(--dock-width);
+    align-content: start;
+    scroll-padding: 8px;
+    border-radius: 0;
+    box-shadow: none;
+  }
+
+  .dock, .dock.held, .dock:has(:global(.tries)) { gap: 8px; padding: 8px; overflow: auto; }
+  .dock :global(.buttons) { flex-wrap: wrap; }
+  .dock :global(.buttons > button) { gap: 4px; padding-inline: 6px; }
+  .dock :global(.buttons > .main) { flex: 1 0 auto; }
+
+  /* Nothing has to make way here, and a result goes below the buttons. */
+  .dock.running :global(.cart) { display: flex; }
+  .dock:has(:global(.result), :global(.hint)) .caption { display: block; }
+  .dock :global(.status-area), .dock :global(.result) { order: 0; }
+}

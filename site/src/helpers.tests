@@ -1,4 +1,4 @@
-import test_tabs { BrowserTab, css }
+import test_tabs { BoundingBox, BrowserTab, css }
 import ./rules/folding { Placement }
 import ./rules/market { Market }
 import ./rules/prize_fairs
@@ -79,4 +79,36 @@ pub fn buy_hint(tab: BrowserTab) {
 pub fn save_file(tab: BrowserTab) -> Text {
   for button in ["Markets", "Save progress", "Close"] { tab.click(button) }
   tab.downloads().last()?.text() else panic("nothing was downloaded")
+}
+
+pub type Pointer = mouse | finger
+
+// A point in the window, which stays where it is even if the page moves under it.
+pub data Point { x: F64, y: F64 }
+
+pub fn middle(box: BoundingBox) -> Point {
+  Point { x: box.x + box.width / 2.0, y: box.y + box.height / 2.0 }
+}
+
+pub fn Pointer.press(self, tab: BrowserTab, at: Point) {
+  page = tab.bounding_box(css("html"))
+  if self == :finger {
+    return tab.finger_down(css("html"), at.x - page.x, at.y - page.y)
+  }
+
+  tab.point_at(css("html"), at.x - page.x, at.y - page.y)
+  tab.pointer_down()
+}
+
+pub fn Pointer.move(self, tab: BrowserTab, to: Point) {
+  page = tab.bounding_box(css("html"))
+  if self == :finger {
+    return tab.finger_move(css("html"), to.x - page.x, to.y - page.y)
+  }
+
+  tab.point_at(css("html"), to.x - page.x, to.y - page.y)
+}
+
+pub fn Pointer.release(self, tab: BrowserTab) {
+  if self == :finger { tab.finger_up() } else { tab.pointer_up() }
 }

@@ -1,6 +1,6 @@
 import random
 import test_tabs { BoundingBox, BrowserTab, css, open_tab, wait }
-import ../helpers { Silence, buy_hint, fill, run_trains }
+import ../helpers { Pointer, Silence, buy_hint, fill, middle, run_trains }
 import ../state/speaker { Speaker }
 
 with test_tabs, Speaker = Silence {}
@@ -23,8 +23,8 @@ fn Viewport.frame(self, row: Int) -> BoundingBox { @tab.bounding_boxes(css(".fra
 fn Viewport.shows(self, row: Int) -> Bool {
   var boxes: List<BoundingBox> = [@frame(row)]
   if @tab.is_visible(css(".word.stall-{row}")) {
-    count = @tab.count(css("thead time"))
-    boxes.extend(@tab.bounding_boxes(css(".entry"))[row * count..(row + 1) * count])
+    entries = css(":nth-child({row + 1} of .entries-below, tbody tr) .entry")
+    boxes.extend(@tab.bounding_boxes(entries))
   }
 
   dock = @tab.bounding_box(css("#dock"))
@@ -36,7 +36,8 @@ fn Viewport.scroll(self, pixels: F64) {
   wait(1s)
 }
 
-// This takes any words to be on the top stalls, and leaves them as they were.
+// Any two neighboring stalls can be seen together, a word can be dragged from the cart to the first
+// and the last, and every button can be reached. This leaves the words as they were.
 fn Viewport.expect_playable(self) {
   for row in 0..4 {
     @scroll(@frame(row).y - 4.0)
@@ -47,13 +48,11 @@ fn Viewport.expect_playable(self) {
     @scroll(@frame(row).y - 4.0)
     @scroll(min(@tab.bounding_box(tag).y - 4.0, 0.0))
     expect @shows(row) and @holds(@tab.bounding_box(tag))
-    @tab.hover(tag)
-    @tab.pointer_down()
-    (board, frame) = (@tab.bounding_box(css("#board")), @frame(row))
-    @tab.point_at(css("#board"), board.width / 2.0, frame.y + frame.height / 2.0 - board.y)
+    Pointer.finger.press(@tab, middle(@tab.bounding_box(tag)))
+    Pointer.finger.move(@tab, middle(@frame(row)))
     expect @shows(row) and @tab.is_visible("{@tab.texts(tag)[0]} on stall {row + 1}")
     @tab.press("escape")
-    @tab.pointer_up()
+    @tab.finger_up()
   }
 
   // Hovering fails if a button is covered, or can't be scrolled to.

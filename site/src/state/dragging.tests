@@ -1,6 +1,9 @@
 import random
-import test_tabs { BoundingBox, BrowserTab, becomes_true, css, open_blank_tab, open_tab, wait }
-import ../helpers { Silence, award, fill, hinged, lay, readings, run_trains, start_of, tries_left }
+import test_tabs { BrowserTab, becomes_true, css, open_blank_tab, open_tab, wait }
+import ../helpers {
+  Point, Pointer, Silence, award, fill, hinged, lay, middle, readings, run_trains, start_of,
+  tries_left,
+}
 import ./speaker { Speaker }
 
 with test_tabs, Speaker = Silence {}
@@ -234,38 +237,6 @@ test "a drag doesn't undo a move that's made while a finger is on the word" {
   expect hinged(tab, "SPOON") == "PO" and hinged(tab, "BEARD") == "AR"
 }
 
-type Pointer = mouse | finger
-
-// A point in the window, which stays where it is even if the page moves under it.
-data Point { x: F64, y: F64 }
-
-fn middle(box: BoundingBox) -> Point {
-  Point { x: box.x + box.width / 2.0, y: box.y + box.height / 2.0 }
-}
-
-fn Pointer.press(self, tab: BrowserTab, at: Point) {
-  page = tab.bounding_box(css("html"))
-  if self == :finger {
-    return tab.finger_down(css("html"), at.x - page.x, at.y - page.y)
-  }
-
-  tab.point_at(css("html"), at.x - page.x, at.y - page.y)
-  tab.pointer_down()
-}
-
-fn Pointer.move(self, tab: BrowserTab, to: Point) {
-  page = tab.bounding_box(css("html"))
-  if self == :finger {
-    return tab.finger_move(css("html"), to.x - page.x, to.y - page.y)
-  }
-
-  tab.point_at(css("html"), to.x - page.x, to.y - page.y)
-}
-
-fn Pointer.release(self, tab: BrowserTab) {
-  if self == :finger { tab.finger_up() } else { tab.pointer_up() }
-}
-
 // Takes hold of a word and moves it by `columns`, with a pause for `meanwhile` on the way. The
 // market mustn't move.
 fn begin_slide(tab: BrowserTab, pointer: Pointer, word: Str, columns: Int, meanwhile: fn()) {
@@ -363,7 +334,9 @@ fn carry_out(tab: BrowserTab, deed: Deed) {
   }
 }
 
-const windows = [(320, 568), (390, 700), (768, 1024), (960, 1000), (1024, 768), (1280, 720)]
+const windows = [
+  (320, 568), (390, 700), (667, 331), (768, 1024), (960, 1000), (1024, 768), (1280, 720),
+]
 
 test "the market stays still while a word is held, whatever came before or goes on in another tab" {
   set_time_limit(120s)
@@ -378,7 +351,7 @@ test "the market stays still while a word is held, whatever came before or goes 
     carry_out(tab, deed)
 
     // The last stall is in sight at the foot of the page, where a shorter page would scroll.
-    tab.scroll_by(css("#dock"), 0.0, 2000.0)
+    tab.scroll_by(css("#board"), 0.0, 2000.0)
     (before, pointer) = (stalls(tab), Pointer.all[rng.below(2)])
     word = before[4].lower_ascii()
     start = start_of(tab, word)
