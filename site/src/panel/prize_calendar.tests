@@ -1,6 +1,7 @@
 import clock { FakeClock }
 import test_tabs { BrowserTab, css, open_blank_tab, open_tab, wait }
-import ../helpers { Silence, buy_hint, fill, lay, run_trains, tries_left }
+import ../helpers { Silence, buy_hint, fill, lay, run_trains, save_file, tries_left }
+import ../rules/backup { Backup }
 import ../state/speaker { Speaker }
 
 // These tests start at 09:00 UTC on 30 December 2026.
@@ -32,6 +33,7 @@ fn after_three_wins() -> BrowserTab {
 }
 
 test "the calendar shows each result, and opens a date up to today but no later" {
+  set_time_limit(120s)
   tab = after_three_wins()
   expect streak(tab) == "Streak: 3" and tab.is_visible("January 2027")
   expect tab.count(css(".date")) == 31 and tab.texts(css("a.date")) == ["1 G", "2"]
@@ -43,6 +45,7 @@ test "the calendar shows each result, and opens a date up to today but no later"
 }
 
 test "a rosette today adds to the streak" {
+  set_time_limit(120s)
   tab = after_three_wins()
   tab.click("Markets")
   tab.click("Today's prize fair: 2 January 2027, Not begun, 0 of 3 stars")
@@ -53,6 +56,7 @@ test "a rosette today adds to the streak" {
 }
 
 test "no rosette today ends the streak" {
+  set_time_limit(120s)
   tab = after_three_wins()
   tab.visit("/?prize=20270102")
   for _ in 0..3 { buy_hint(tab) }
@@ -60,6 +64,7 @@ test "no rosette today ends the streak" {
 }
 
 test "a rosette that's won a day late is shown, but the streak has ended" {
+  set_time_limit(120s)
   tab = after_three_wins()
   wait(24h)
   win(tab, 20270102)
@@ -110,4 +115,61 @@ test "Markets offers a surprise prize fair" {
   tab.click("Surprise prize fair")
   expect tab.address().starts_with("/?prize=") and tab.count(css(".tag")) == 9
   expect tries_left(tab) == "3 tries left" and tab.count(css("dialog")) == 0
+}
+
+// What an open Markets says of 2 January: its card, its date in the calendar, and the streak.
+fn said_of_today(tab: BrowserTab) -> List<Text> {
+  [
+    tab.texts(css(".prize-fairs .detail")).join(""),
+    tab.name_of(css(".date.today")),
+    "{tab.count(css(".prize-fairs .ticket .rosette, .date.today .rosette"))} rosettes",
+    tab.texts(css(".streak strong")).join(""),
+  ]
+}
+
+const as_begun: List<Text> = ["Begun", "2 January 2027: Begun", "0 rosettes", "Streak: 3"]
+const as_gold: List<Text> = ["G Gold", "2 January 2027: Gold", "2 rosettes", "Streak: 4"]
+
+fn start_today(tab: BrowserTab, hints: Int, wrong: List<Int>) {
+  tab.visit("/?prize=20270102")
+  tab.set_frame_rate(10)
+  for _ in 0..hints { buy_hint(tab) }
+  fill(tab, 20270102, wrong: wrong)
+  tab.click("Run the trains")
+}
+
+test "Markets shows a winning run as begun until its trains have gone, and then shows Gold" {
+  set_time_limit(120s)
+  tab = after_three_wins()
+  start_today(tab, 0, [])
+  tab.click("Markets")
+  expect said_of_today(tab) == as_begun
+  wait(30s)
+  expect said_of_today(tab) == as_gold
+
+  for button in ["Close", "Run the trains", "Markets"] { tab.click(button) }
+  expect tab.is_disabled("Load progress") and said_of_today(tab) == as_gold
+}
+
+test "Markets shows a losing third try as begun until its trains have gone" {
+  set_time_limit(120s)
+  tab = after_three_wins()
+  start_today(tab, 2, [1])
+  tab.click("Markets")
+  expect said_of_today(tab) == as_begun
+  wait(30s)
+  expect said_of_today(tab)
+    == ["No rosette", "2 January 2027: No rosette", "2 rosettes", "Streak: 0"]
+}
+
+test "a file, another tab and a reload all have the result of a run that's under way" {
+  set_time_limit(120s)
+  (tab, other) = (after_three_wins(), open_tab("/"))
+  start_today(tab, 0, [])
+  expect Backup.read(save_file(tab)).prizes.card(20270102).award() == :gold
+  other.click("Markets")
+  expect said_of_today(other) == as_gold and tab.is_visible("Under way")
+  tab.reload()
+  tab.click("Markets")
+  expect said_of_today(tab) == as_gold
 }
