@@ -42,7 +42,7 @@ The word lists stay as they are, for prize fairs too, because a number has to go
 
 Where the ticket is silent:
 - A try that the browser can't save isn't taken, since a reload would give it back. The trains stay put or the hint is withheld, and the page says why.
-- The tab that's running the trains counts the try at once, but only shows how it went when they've gone. Stars still come at the end of a run, so leaving early keeps a rosette and earns no stars.
+- The tab that's running the trains counts the try at once, but only shows how it went when they've gone. Until then its Markets has that prize fair as begun, and the streak as it was. Other tabs and a saved file have the result at once. Stars still come at the end of a run, so leaving early keeps a rosette and earns no stars.
 - A rosette is won on the date when its trains start.
 - An address that names a day or a fair as well as a prize fair opens the day or the fair, as it always did.
 - A prize fair has been begun once a word has been laid or a try used.

@@ -14,8 +14,8 @@ table explanation(terms: Terms) -> Str {
 }
 
 pub view Tries(card: Card) {
-  // A run counts at once, but how it went is left for the trains to show.
-  known = service.card_at_start else card
+  :prize(number) = play.outing else return
+  known = prizes.shown_card(number)
   award = known.award()
 
   <div class="tries">

@@ -9,6 +9,7 @@ import ../rules/prize_record { Record }
 import ../rules/tries { Award, Card, Terms }
 import ./play
 import ./progress
+import ./service
 import ./travel
 import ./writes { Write }
 
@@ -19,13 +20,22 @@ live saved = storage.slot(key, Record())
 // This is none unless a prize fair is open.
 pub live card: Card? = if play.outing is :prize(number) { @saved.value.card(number) } else { none }
 
+// A run counts at once, but how it went is left for the trains to show. Until they've gone, its
+// result and the streak are shown from this.
+var before_run = Record()
+
 // This includes what another tab has saved without this one hearing of it.
 pub fn newest() -> Record {
   @saved.read_again()
   @saved.value
 }
 
-pub fn award_at(number: Int) -> Award? { @saved.value.card(number).award() }
+pub fn shown_card(number: Int) -> Card {
+  is_under_way = service.is_running and play.outing == :prize(number)
+  if is_under_way { @before_run.card(number) } else { @saved.value.card(number) }
+}
+
+pub fn award_at(number: Int) -> Award? { shown_card(number).award() }
 
 pub fn is_begun(number: Int) -> Bool {
   not @saved.value.card(number).tries.is_empty() or progress.has_been_played(:prize(number))
@@ -35,13 +45,17 @@ pub fn standing(number: Int) -> Text {
   award_at(number)?.title else if is_begun(number) { "Begun" } else { "Not begun" }
 }
 
-pub fn streak(today: time.Date) -> Int { @saved.value.streak(today) }
+pub fn streak(today: time.Date) -> Int {
+  is_under_way = service.is_running and play.outing is :prize(_)
+  if is_under_way { @before_run.streak(today) } else { @saved.value.streak(today) }
+}
 
 pub fn terms(game: Game) -> Terms { @card?.terms(game) else :free }
 
 // Uses a try if this run takes one, and returns whether the trains may start.
 pub fn pay_for_run(game: Game) -> Bool {
   :prize(number) = play.outing else return true
+  @before_run = @saved.value
   if terms(game) != :one_try { return terms(game) == :free }
   today = travel.today()
   save(it => it.count_run(number, game, today))

@@ -2,7 +2,6 @@
 // every letter is back in its place once a train has gone.
 import ../rules/folding { Placement, Span, Train }
 import ../rules/takings
-import ../rules/tries { Card }
 import ../scene/geometry
 import ../scene/journey { Journey }
 import ./dragging
@@ -16,9 +15,6 @@ const units_a_second = 380.0
 pub var trip: Journey? = none
 pub live is_running = @trip is not none
 pub live train = @trip?.train
-
-// While the trains are running at a prize fair, its tries as they were before this run.
-pub var card_at_start: Card? = none
 
 // The stalls as the trains last found them.
 var judged: List<Placement?> = []
@@ -75,9 +71,7 @@ action run_trains() {
   skip if running
 
   dragging.cancel()
-  card = copy prizes.card
   if not prizes.pay_for_run(play.game) { return }
-  @card_at_start = card
   play.tidy_up()
   for next in copy play.game.market.trains { await drive(next) }
   finish()
@@ -107,7 +101,6 @@ fn drive(next: Train) {
 
 fn finish() {
   @trip = none
-  @card_at_start = none
   @judged = play.game.rows
   stars = takings.stars(play.game)
   progress.save_stars(play.outing, play.game, stars)
@@ -118,6 +111,5 @@ fn finish() {
 pub fn forget() {
   run_trains.stop()
   @trip = none
-  @card_at_start = none
   @judged = []
 }
