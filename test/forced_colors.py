@@ -29,6 +29,13 @@ function labelBox(button) {
   range.selectNodeContents(button);
   return range.getBoundingClientRect().toJSON();
 }
+function labelsInSight() {
+  return [...(document.querySelector("dialog") ?? document).querySelectorAll("button, a")]
+    .map(it => [it, labelBox(it)])
+    .filter(([it, box]) => it.contains(document.elementFromPoint(box.x + box.width / 2, box.y + box.height / 2)))
+    .filter(([_, box]) => box.width > 0)
+    .map(([it, box]) => [it.ariaLabel ?? it.textContent, box]);
+}
 """
 
 
@@ -124,6 +131,15 @@ class Tab:
     def expect_readable(self, name):
         self.expect(name, self.run(f"spread({self.picture()}, labelBox(named({name!r})))"), 4.5)
 
+    def expect_all_readable(self):
+        found = self.run(f"""{{
+          const png = {self.picture()};
+          Promise.all(labelsInSight().map(async ([name, box]) => [name, await spread(png, box)]));
+        }}""")
+        assert found, f"{self.name}: no button is in sight"
+        for name, contrast in found:
+            self.expect(name, contrast, 4.5)
+
 
 def check_a_day(browser, theme):
     tab = Tab(browser, theme, "?day=2")
@@ -151,6 +167,47 @@ def check_a_lost_try(browser, theme):
     tab.expect_shown(".square:not(.traded) svg")
 
 
+def check_every_screen(browser, theme, width):
+    """Every label can be read on each screen, and each state that has a look of its own keeps one."""
+    tab = Tab(browser, theme, "?prize=42", width, 1800)
+    tab.expect_all_readable()
+    for train in ["milk", "local", "timber", "circus"]:
+        if tab.run(f"!!document.querySelector('thead .train-{train}')"):
+            tab.expect_marked(f".bay.train-{train}", "hinged")
+    tab.click("TERRACE")
+    tab.expect_all_readable()
+    tab.expect_shown(".landing")
+    tab.click("TERRACE")
+
+    for _ in range(2):
+        tab.click("Hint")
+        tab.expect_all_readable()
+        tab.click("Use a try")
+    tab.click("Clear")
+    tab.expect_all_readable()
+    lose_a_try(tab)
+    tab.expect_all_readable()
+    for css, mark in [(".tag", "is-laid"), (".awning", "hinged")]:
+        tab.expect_marked(css, mark)
+    entries = ".entries-below" if width < 900 else "td"
+    for css in [".number-plate", ".word", ".square", ".standing .rosette", f"{entries} .shuts .verdict"]:
+        tab.expect_shown(css)
+    for dialog in ["Markets", "How to play"]:
+        tab.click(dialog)
+        tab.expect_all_readable()
+        tab.click("Close")
+
+    tab.click(*["Hint"] * 10)
+    tab.stop_a_train_at_the_first_stall()
+    tab.expect_all_readable()
+    for css in [".passing", ".placard"]:
+        tab.expect_shown(css)
+    tab.click("Skip to the end")
+    tab.expect_all_readable()
+    tab.expect_shown(f"{entries} .trades .verdict")
+    tab.expect_shown(".result .stars .won")
+
+
 class QuietHandler(http.server.SimpleHTTPRequestHandler):
     def log_message(self, *_):
         pass
@@ -165,9 +222,11 @@ with tempfile.TemporaryDirectory(ignore_cleanup_errors=True) as profile:
     browser = Browser(program, profile, f"http://127.0.0.1:{server.server_port}/")
     try:
         for theme in ["dark", "light"]:
-            for check in [check_a_day, check_a_lost_try]:
-                check(browser, theme)
+            check_a_day(browser, theme)
+            check_a_lost_try(browser, theme)
+            for width in [1280, 390]:
+                check_every_screen(browser, theme, width)
     finally:
-        browser.process.terminate()
+        browser.call("Browser.close")
         browser.process.wait()
-sys.exit("\n".join(failures) or None)
+sys.exit("\n".join(dict.fromkeys(failures)) or None)
