@@ -22,6 +22,7 @@ The word lists stay as they are, for prize fairs too, because a number has to go
 - A dragged word is only shown where it would land. Nothing is changed or saved until it's dropped, so a run's result stays until then.
 - The market stays still while a word is held. So a word that's dragged straight along its stall stays on it, and moves no other word.
 - On a phone the cart is below the market, or beside it if the phone is held sideways. In such windows, down to 667 by 331, any two neighboring stalls can be seen whole with their readings, and a word can be dragged from the cart to any stall.
+- With forced colors on, as in a high-contrast theme, the picture of the market, the trains' headings and a try's squares keep their own colors, and the rest takes the theme's. A bare stall's columns then have the number of the first train that covers them, and a laid word has a dashed outline on the cart.
 - A market that's open in several tabs has the same words in each. A tab whose trains are running catches up when they've gone.
 - The site's own address leads to the first day that isn't won, or else to today's fair. The address then changes to name that market, so Back and a reload keep it, and so does a bookmark.
 - The dictionary holds only the 721 words that can be on a cart, and about 1,800 that their folds spell. They were picked by hand, with the help of Vim's English spelling list. It takes many rare words, and no abbreviations on purpose, but it may lack one that you know. Changing a word list changes the fairs and prize fairs that people have shared and won, so a test fails if one does change.

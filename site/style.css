@@ -39,6 +39,12 @@ html { scroll-padding-bottom: 240px; }
   *, ::before, ::after { animation: none !important; transition: none !important; }
 }
 
+/* A disabled button takes the theme's color for one, undimmed. Unless that color is named here,
+   Chromium keeps it once the button is enabled. */
+@media (forced-colors: active) {
+  button:disabled { color: GrayText !important; opacity: 1; }
+}
+
 /* On a phone, the cart takes the corner that toasts would use. */
 @media (width < 900px) {
   .toasts { --toasts-inset: 8px 8px auto auto; }

@@ -144,6 +144,7 @@ class Tab:
 def check_a_day(browser, theme):
     tab = Tab(browser, theme, "?day=2")
     tab.lay("FLOUR")
+    tab.wait_for("getComputedStyle(named('Clear')).color == getComputedStyle(named('Hint')).color")
     tab.expect_shown(".rail", "document.querySelectorAll('.rail, .rail-shine').forEach(rail => rail.remove())")
     for stall in [2, 3, 4]:
         for train in ["milk", "local"]:

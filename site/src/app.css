@@ -150,3 +150,9 @@ main {
   .dock:has(:global(.result), :global(.hint)) .caption { display: block; }
   .dock :global(.status-area), .dock :global(.result) { order: 0; }
 }
+
+@media (forced-colors: active) {
+  /* The look gives a pressed button its own colors back, and these would be pale on white. */
+  .masthead button[aria-pressed="true"] { background: Highlight; color: HighlightText; }
+  .dock { outline: 1px solid; }
+}

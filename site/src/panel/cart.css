@@ -44,3 +44,10 @@
   .cart { justify-content: center; gap: 8px 6px; }
   .tag { padding: 8px 6px 11px; font-size: 0.8rem; letter-spacing: 0.02em; }
 }
+
+/* Borders stand in for the stripes and the shadows, and a word is the same size laid or not. */
+@media (forced-colors: active) {
+  .cart .tag { padding-bottom: 4px; border: 1px solid; border-bottom-width: 6px; }
+  .cart .is-laid { padding-bottom: 9px; border: 1px dashed; }
+  .tag:hover::after { bottom: -8px; }
+}

@@ -12,3 +12,7 @@
   letter-spacing: 0.1em;
   pointer-events: none;
 }
+
+@media (forced-colors: active) {
+  .loose { border: 2px solid; }
+}

@@ -8,3 +8,7 @@
 .edge { fill: var(--metal); stroke: var(--ink); stroke-width: 1.5; stroke-linejoin: round; }
 text { fill: var(--ink); font: 700 20px var(--font-heading); text-anchor: middle; }
 .cross { stroke: var(--faint-ink); stroke-width: 4; stroke-linecap: round; }
+
+@media (forced-colors: active) {
+  .cross { stroke: currentColor; }
+}

@@ -49,3 +49,7 @@ strong { font: 700 1rem / 1.25 var(--font-heading); }
 @media (width >= 900px) {
   .standing { min-height: 56px; }
 }
+
+@media (forced-colors: active) {
+  .square { forced-color-adjust: none; }
+}

@@ -90,6 +90,24 @@
   opacity: 0.85;
 }
 
+/* A tint is too faint for someone who has asked for high contrast. */
+@media (forced-colors: active) {
+  .bay.hinged {
+    --edge: color-mix(in srgb, var(--train) 80%, #000);
+    box-shadow: inset 0 0 0 calc(4 * var(--u)) var(--edge);
+  }
+
+  .bay.hinged::before {
+    content: attr(data-width);
+    display: block;
+    width: 1.1em;
+    background: var(--edge);
+    color: #fff;
+    font: 700 calc(20 * var(--u)) / 1.15 var(--font-sans);
+    text-align: center;
+  }
+}
+
 @keyframes unfurl {
   from { scale: 1 0.2; opacity: 0; }
 }

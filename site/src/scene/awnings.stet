@@ -14,7 +14,7 @@ pub view Frame(market: Market, row: Int) {
   <div class="frame" style.--x={column_left(stall.first)} style.--y={row_top(row)}>
     for column in stall.first..=stall.last {
       if first_to_fold(market, row, column) is some(train) {
-        <span class="bay hinged train-{train.name}"></span>
+        <span class="bay hinged train-{train.name}" data-width={train.width}></span>
       } else {
         <span class="bay"></span>
       }

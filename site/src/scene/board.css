@@ -57,3 +57,10 @@
   font-size: max(12px, 16 * var(--u));
   font-weight: 600;
 }
+
+/* The picture keeps its own colors, since they show the railway and which train folds what. */
+@media (forced-colors: active) {
+  .board { forced-color-adjust: none; }
+  .nudge { background: var(--paper); color: var(--ink); }
+  .landing { outline-color: var(--ink); }
+}

@@ -115,3 +115,8 @@ td:empty::before { content: "· · ·"; padding-top: 0.3em; color: #b5a27a; }
   .verdict span { position: absolute; clip-path: inset(50%); }
   .entry:not(.trades, .shuts) .verdict::before { content: "?"; }
 }
+
+/* The headings are the key to the picture's colors. */
+@media (forced-colors: active) {
+  thead { forced-color-adjust: none; }
+}
