@@ -8,7 +8,7 @@ It's written in Stet, whose pages are experimental. It has only been tried in Ch
 
     stet run --watch    # serves it at http://127.0.0.1:8080
     stet prove          # proves the claims
-    stet test           # runs the tests, some of them in Chromium
+    stet test --scripts # runs the tests, some of them in Chromium
     stet release        # writes the site to site/dist
 
 ## A limit
@@ -20,7 +20,7 @@ The word lists stay as they are, for prize fairs too, because a number has to go
 - Each word on the cart can be used once.
 - A stall that's still a word takes a coin for each letter of the train's width. Half of the day's coins earn one star, three quarters earn two, and all of them earn three. Hints and retries are free, except at a prize fair.
 - A dragged word is only shown where it would land. Nothing is changed or saved until it's dropped, so a run's result stays until then.
-- The market stays still while a word is held. So a word that's dragged straight along its stall stays on it, and moves no other word.
+- The market stays still while a word is held, unless the player scrolls it. So a word that's dragged straight along its stall stays on it, and moves no other word.
 - On a phone the cart is below the market, or beside it if the phone is held sideways. In such windows, down to 667 by 331, any two neighboring stalls can be seen whole with their readings, and a word can be dragged from the cart to any stall.
 - With forced colors on, as in a high-contrast theme, the picture of the market, the trains' headings and a try's squares keep their own colors, and the rest takes the theme's. A bare stall's columns then have the number of the first train that covers them, and a laid word has a dashed outline on the cart.
 - A market that's open in several tabs has the same words in each. A tab whose trains are running catches up when they've gone.
@@ -136,12 +136,15 @@ The proofs take the dictionary as it's given. These are only tested:
 - That a number goes on giving the same fair or prize fair. The tests hold fingerprints of 334 fairs, 233 prize fairs and the word lists, and see that the browser makes the same fairs as the rules' own tests.
 - That each number gets a prize fair of its own. The tests try every word at every place in those from 0 to 1,000, those of 2027 and the largest, and count the answers of the first 30. Each of them opened in under 0.2 seconds when timed by hand in Chromium.
 - That the page counts and saves a try before it runs the trains or gives a hint, that it asks before a hint, and that tabs share their tries. A browser has no lock on its storage, so of two tries that are taken in different tabs within a few milliseconds, one could be lost.
-- That the page saves all that the browser has, keeps all of a load or none of it, says why one is refused, and shows one in every tab. As with tries, what another tab saves within a few milliseconds of a load could be lost. A browser that's killed between a load's two writes could keep its tries without its words, and loading again mends that.
+- That the page saves all that the browser has, keeps all of a load or none of it, says why one is refused, and shows one in every tab. As with tries, what another tab saves within a few milliseconds of a load or a move could be lost. A browser that's killed between a load's two writes could keep its tries without its words, and loading again mends that.
 - That a year's 742 markets can be saved and loaded. Timed by hand in Chromium, each took about 0.1 seconds or less, and eleven years' took under 0.6. Closing the chooser without a file was tried by hand too, since a test can't.
 - What "Copy result" copies, what the calendar shows and opens, and that today's date is the player's own.
 - That the dictionary is read from the word lists, and a day's stalls from its map.
 - All that the page draws, including the timetable that's shown in advance, the awnings folding and coming back in order, the coins that are counted while a train runs, and what a hint says.
 - That each click, key and drag makes the right move. So are Undo, saving, keeping tabs in step, which market opens, and that nothing can be moved while a train is running.
+- That the market stays still under a held word, in windows of seven sizes, and that it can be seen and played in twenty from 667 by 331 upward. Touch is emulated, and no real phone has been tried.
+- That a tab shows no sign of a prize fair's result until its trains have gone.
+- That marks and labels show with forced colors on. A page test can't do that, so test/forced_colors.py reads the pixels in Chromium's own dark and light themes. It needs Python 3.
 - That a whole run of hints undoes no more right stalls than it must, prefers everyday words, and leads a freshly opened market to its own answers.
 - That a day's spare words are no use, and that each word of a day, a fair or a prize fair fits on every stall.
 

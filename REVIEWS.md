@@ -1,4 +1,5 @@
 # Reviews
+The bugs below have since been fixed, and so have the sideways phone and the high-contrast theme. The owner accepted the other findings as limits.
 
 ## 9 January 2027, of commit 920b757
 I played the page in Chromium, by mouse, touch and keys, in windows from 320 to 1280 pixels wide. I tried two tabs, Back, held keys, double clicks, cut-off drags, odd addresses and the real storage limit. I loaded files that were cut short, doubled, nested, edited or 200 MB long, and files that meet earlier tries. On the twelve days and ten fairs, the verdicts and coins of a random arrangement matched a separate count, and hints won with at most two for each stall.
