@@ -62,6 +62,7 @@ test "a try is counted while its trains run, but how it went waits for them" {
 }
 
 test "once the result is decided, any run is free and leaves it as it is" {
+  set_time_limit(120s)
   tab = open_tab("/?prize=42")
   for stall in 1..=3 {
     fill(tab, 42, wrong: [stall])

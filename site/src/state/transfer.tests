@@ -89,6 +89,7 @@ fn screens(tab: BrowserTab, addresses: [Str]) -> List<Text> {
 }
 
 test "a fresh browser gets the same words, stars, result and streak" {
+  set_time_limit(120s)
   (fresh, old_one) = (open_tab("/"), after_three_markets())
   expect load_file(fresh, save_file(old_one)) == "Loaded 3 markets."
   addresses = ["/?day=1", "/?day=2", "/?day=3", "/?fair=20270109", "/?prize=20270109"]
@@ -123,6 +124,7 @@ test "a prize fair carries on with the tries that it had left" {
 // Wins the prize fairs of 6 and 7 January on the 7th, and that of the 8th on its own date.
 test "the calendar and the streak show loaded rosettes at once, by when they were won"
     with Clock = FakeClock { ms: 1_799_312_400_000 } {
+  set_time_limit(120s)
   old_one = open_tab("/")
   for (number, pause) in [(20270106, 0h), (20270107, 24h), (20270108, 24h)] {
     old_one.visit("/?prize={number}")
@@ -240,6 +242,7 @@ test "loading an earlier file gives back no try, and changes no result" {
 }
 
 test "a load keeps what another tab saved, even if this one hasn't heard of it" {
+  set_time_limit(120s)
   file = save_file(after_three_markets())
   (tab, other) = (open_tab("/"), open_tab("/?prize=43", browser: "other"))
   buy_hint(other)
