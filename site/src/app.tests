@@ -1,5 +1,5 @@
 import test_tabs { BrowserTab, css, open_tab, wait }
-import ./helpers { Silence, hinged, lay }
+import ./helpers { Silence, follow_hints, hinged, hold_key, lay }
 import ./state/commands { commands }
 import ./state/speaker { Speaker }
 
@@ -115,7 +115,7 @@ test "the keys for a hint and for the trains wait until they make sense" {
 test "the busiest day fits a small phone and a small laptop" {
   tab = open_tab("/?day=12")
   tab.resize(each(340, 920), 640)
-  for _ in 0..10 { tab.click("Hint") }
+  follow_hints(tab)
   expect not tab.overflows_horizontally(css("html"))
   expect not tab.overflows_horizontally(css(".timetable"))
 }
@@ -152,21 +152,15 @@ test "each stall has its number on its left end, within the picture" {
   }
 }
 
-fn hold(tab: BrowserTab, key: Str, repeats: Int) {
-  tab.key_down(key)
-  for _ in 0..repeats { tab.key_repeat(key) }
-  tab.key_up(key)
-}
-
 test "holding H gives one hint, and not the whole answer" {
   tab = open_tab("/?day=3")
-  hold(tab, "h", 8)
+  hold_key(tab, "h", 8)
   expect tab.texts(css(".hint")) == ["MARKET suits stall 1. See if you can find its fold."]
 }
 
 test "holding R starts the trains without skipping them" {
   tab = open_tab("/")
-  hold(tab, "r", 1)
+  hold_key(tab, "r", 1)
   expect tab.is_visible("Skip to the end")
 }
 
@@ -194,16 +188,16 @@ test "a key that's held does just what one press does, apart from the arrows" {
     for tab in [held, pressed] { tab.press("enter") }
   }
 
-  hold(held, key, 3)
+  hold_key(held, key, 3)
   pressed.press(key)
   expect held.screen() == pressed.screen()
 }
 
 test "a held arrow goes on sliding a word" {
   tab = open_with_spoon("held")
-  hold(tab, "right", 3)
+  hold_key(tab, "right", 3)
   expect hinged(tab, "SPOON") == "PO"
-  hold(tab, "left", 3)
+  hold_key(tab, "left", 3)
   expect hinged(tab, "SPOON") == "ON"
 }
 

@@ -1,6 +1,7 @@
-import test_tabs { BoundingBox, BrowserTab, css }
+import test_tabs { BoundingBox, BrowserTab, css, role, wait }
 import ./rules/folding { Placement }
 import ./rules/market { Market }
+import ./rules/played { SavedWord }
 import ./rules/prize_fairs
 import ./state/speaker { Note, Speaker }
 
@@ -32,9 +33,50 @@ pub fn run_trains(tab: BrowserTab) {
   tab.click("Skip to the end")
 }
 
+// Two hints for each stall are always enough. They have to be free, so this won't do at a prize
+// fair until its result is decided.
+pub fn follow_hints(tab: BrowserTab) {
+  for _ in 0..2 * tab.count(css(".frame")) { tab.click("Hint") }
+}
+
+pub fn win(tab: BrowserTab) {
+  follow_hints(tab)
+  run_trains(tab)
+  expect tab.is_visible("Every stall traded all day!")
+}
+
+// The best stars of the market that's open.
+pub fn best_stars(tab: BrowserTab) -> Int {
+  label = tab.attribute(css(".notice .stars"), "aria-label")
+  label?.strip_suffix(" of 3 stars")?.to_int() else panic("the stars have no label")
+}
+
+pub fn hold_key(tab: BrowserTab, key: Str, repeats: Int) {
+  tab.key_down(key)
+  for _ in 0..repeats { tab.key_repeat(key) }
+  tab.key_up(key)
+}
+
 // The column of a laid word's first letter.
 pub fn start_of(tab: BrowserTab, word: Str) -> Int {
   tab.attribute(css("#laid-{word}"), "aria-valuenow")?.to_int() else panic("{word} isn't laid")
+}
+
+// The words that the page shows on the stalls, from the top. Rows are counted from 0.
+pub fn laid_words(tab: BrowserTab) -> List<SavedWord> {
+  var laid = List<SavedWord>()
+  for row in 0..tab.count(css(".frame")) {
+    [letters] = tab.texts(css(".word.stall-{row}")) else continue
+    word = letters.replace(" ", "").lower_ascii()
+    laid.push(SavedWord { word, row, start: start_of(tab, word) })
+  }
+
+  laid
+}
+
+// Just their names, as the page writes them.
+pub fn laid_names(tab: BrowserTab) -> List<Text> {
+  laid_words(tab).map(it => it.word.upper_ascii())
 }
 
 // Puts a word on a stall by clicks, unless it's there already, and slides it to its place.
@@ -79,6 +121,24 @@ pub fn buy_hint(tab: BrowserTab) {
 pub fn save_file(tab: BrowserTab) -> Text {
   for button in ["Markets", "Save progress", "Close"] { tab.click(button) }
   tab.downloads().last()?.text() else panic("nothing was downloaded")
+}
+
+// Chooses a file while Markets is open, and returns the messages that the page then shows.
+pub fn choose_file(tab: BrowserTab, contents: [u8]) -> ignorable Text {
+  tab.add_file("chosen.json", "application/json", contents)
+  tab.type(css("input[type=file]"), "chosen.json")
+  tab.texts(css(".toasts [data-kind]")).join(" ").replace(" ×", "")
+}
+
+pub fn let_messages_go() { wait(20s) }
+
+// This starts and ends with Markets closed, and returns what the page says to the file.
+pub fn load_file(tab: BrowserTab, contents: [u8]) -> ignorable Text {
+  tab.click("Markets")
+  let_messages_go()
+  said = choose_file(tab, contents)
+  tab.click(role(:button, "Close"))
+  said
 }
 
 pub type Pointer = mouse | finger

@@ -1,5 +1,5 @@
 import test_tabs { BrowserTab, css, open_tab }
-import ../helpers { Silence, buy_hint, fill, run_trains }
+import ../helpers { Silence, buy_hint, fill, run_trains, win }
 import ../state/copier { Copier }
 import ../state/speaker { Speaker }
 
@@ -42,8 +42,7 @@ test "a hint has its own line, and the address is the prize fair's plain one" {
 test "what's copied stays the same, whatever is played after the result" {
   tab = open_tab("/?prize=44")
   for _ in 0..3 { buy_hint(tab) }
-  for _ in 0..7 { tab.click("Hint") }
-  run_trains(tab)
+  win(tab)
   for button in ["Clear", "Undo"] { tab.click(button) }
   tab.reload()
   expect copied_lines(tab) == [

@@ -7,7 +7,7 @@ import ../state/speaker { Speaker }
 // These tests start at 09:00 UTC on 30 December 2026.
 with Clock = FakeClock { ms: 1_798_621_200_000 }, test_tabs, Speaker = Silence {}
 
-fn win(tab: BrowserTab, number: Int) {
+fn win_rosette(tab: BrowserTab, number: Int) {
   tab.visit("/?prize={number}")
   fill(tab, number)
   run_trains(tab)
@@ -25,7 +25,7 @@ fn streak(tab: BrowserTab) -> Text {
 fn after_three_wins() -> BrowserTab {
   tab = open_tab("/")
   for number in [20261230, 20261231, 20270101] {
-    win(tab, number)
+    win_rosette(tab, number)
     wait(24h)
   }
 
@@ -51,7 +51,7 @@ test "a rosette today adds to the streak" {
   tab.click("Today's prize fair: 2 January 2027, Not begun, 0 of 3 stars")
   buy_hint(tab)
   expect streak(tab) == "Streak: 3" and tab.is_visible("2 January 2027: Begun")
-  win(tab, 20270102)
+  win_rosette(tab, 20270102)
   expect streak(tab) == "Streak: 4" and tab.is_visible("2 January 2027: Silver")
 }
 
@@ -67,7 +67,7 @@ test "a rosette that's won a day late is shown, but the streak has ended" {
   set_time_limit(120s)
   tab = after_three_wins()
   wait(24h)
-  win(tab, 20270102)
+  win_rosette(tab, 20270102)
   expect streak(tab) == "Streak: 0" and tab.is_visible("2 January 2027: Gold")
 }
 
@@ -75,13 +75,13 @@ test "a rosette's date is by the player's own clock" {
   (zone, length) = each(("Pacific/Honolulu", 1), ("Asia/Tokyo", 0))
   tab = open_blank_tab()
   tab.set_time_zone(zone)
-  win(tab, 20261229)
+  win_rosette(tab, 20261229)
   expect streak(tab) == "Streak: {length}"
 }
 
 test "a later date opens by its address, and the calendar then shows how it went" {
   tab = open_tab("/")
-  win(tab, 20270105)
+  win_rosette(tab, 20270105)
   expect streak(tab) == "Streak: 0"
   tab.click("Next month")
   expect tab.is_visible(later_date("5 January 2027: Gold")) and tab.count(css("a.date")) == 0

@@ -1,5 +1,5 @@
 import test_tabs { BrowserTab, css, open_tab, wait }
-import ../helpers { Silence }
+import ../helpers { Silence, choose_file, hold_key }
 import ../state/speaker { Speaker }
 
 with test_tabs, Speaker = Silence {}
@@ -30,8 +30,7 @@ test "both buttons work by clicks or by keys on a laptop or a phone, and the mes
   }
 
   [file] = tab.downloads() else panic("there isn't just one file")
-  tab.add_file(file.name, "application/json", file.body)
-  tab.type(css("input[type=file]"), file.name)
+  choose_file(tab, file.body)
   wait(1s)
   expect tab.is_visible("Loaded 1 market.")
   message = tab.bounding_box(css(".toasts [data-kind]"))
@@ -49,12 +48,7 @@ test "a double click or a held key saves one file" {
   tab = open_tab("/")
   tab.click("Markets")
   tab.double_click("Save progress")
-  for key in ["enter", "space"] {
-    tab.key_down(key)
-    for _ in 0..3 { tab.key_repeat(key) }
-    tab.key_up(key)
-  }
-
+  for key in ["enter", "space"] { hold_key(tab, key, 3) }
   expect tab.downloads().size == 3
 }
 

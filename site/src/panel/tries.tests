@@ -1,6 +1,6 @@
 import test_tabs { BrowserTab, css, open_tab, wait }
 import ../helpers {
-  Silence, arrangement, award, buy_hint, fill, place, run_trains, start_of, tries_left,
+  Silence, arrangement, award, buy_hint, fill, place, run_trains, start_of, tries_left, win,
 }
 import ../rules/folding { Placement }
 import ../rules/prize_fairs
@@ -131,8 +131,7 @@ test "runs and hints are said to be free after no rosette too" {
 
 test "a won fair still leads on to an ordinary fair" {
   tab = open_tab("/?fair=5")
-  for _ in 0..10 { tab.click("Hint") }
-  run_trains(tab)
+  win(tab)
   tab.click("On to a new fair")
   expect tab.address().starts_with("/?fair=") and tab.address() != "/?fair=5"
 }

@@ -1,8 +1,4 @@
-import ./days { days }
-
-pub fn game_of_day(number: Int) -> Game {
-  Game.new(days[number - 1].market() else panic("day {number} has no market"))
-}
+import ./helpers { game_of_day }
 
 fn words_of(game: Game) -> List<Text> { game.rows.map(laid => laid?.word else "-") }
 

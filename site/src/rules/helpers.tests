@@ -1,7 +1,14 @@
 import codec
 import sha256
+import ./days { days }
 import ./folding { Placement, Train }
+import ./game { Game }
 import ./market { Stall }
+
+// A day with all its stalls bare. Days are counted from 1, as they are on the page.
+pub fn game_of_day(number: Int) -> Game {
+  Game.new(days[number - 1].market() else panic("day {number} has no market"))
+}
 
 // This reads a stall letter by letter, without the game's own folding.
 pub fn plain_reading(stall: Stall, placement: Placement, train: Train) -> Text {

@@ -1,10 +1,9 @@
 import ./days { days }
+import ./helpers { game_of_day }
 import ./outings { Outing }
 
-fn game_of_day(index: Int) -> Game { Game.new(days[index].market() else panic("no market")) }
-
 test "the first hint gives the word without its fold, and the second gives the fold" {
-  var game = game_of_day(2)
+  var game = game_of_day(3)
   first = next(game) else panic("no first hint")
   expect (first.help, first.row, first.placement.word) == (:word, 0, "market")
   follow(edit game, first)
@@ -15,7 +14,7 @@ test "the first hint gives the word without its fold, and the second gives the f
 }
 
 test "two hints a stall solve any day, however it was laid" (day: u8, moves: List<(u8, u8, u8)>) {
-  var game = game_of_day(Int(day) % days.size)
+  var game = game_of_day(Int(day) % days.size + 1)
   for (word, row, start) in moves {
     cart = copy game.market.cart
     _ = game.lay(cart[Int(word) % cart.size], Int(row) % game.rows.size, Int(start) % 11)
@@ -138,7 +137,7 @@ test "of two right stalls that can't both stay, hints undo just one" {
 
 test "hints are true and gentle after any two stalls of a day are made right" {
   set_time_limit(120s)
-  bare = game_of_day(each(0..days.size))
+  bare = game_of_day(each(1..=days.size))
   for lower in 0..bare.rows.size {
     for upper in 0..lower {
       for one in right_placements(bare, upper) {

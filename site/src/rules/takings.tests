@@ -1,8 +1,8 @@
-import ./days { days }
+import ./helpers { game_of_day }
 
 // Lays these words from the top stall down.
 fn day_with(day: Int, laid: [(Str, Int)]) -> Game {
-  var game = Game.new(days[day - 1].market() else panic("day {day} has no market"))
+  var game = game_of_day(day)
   for row, (word, start) in laid {
     if not game.lay(word, row, start) { panic("{word} doesn't fit") }
   }

@@ -1,6 +1,6 @@
 import random
 import test_tabs { BoundingBox, BrowserTab, css, open_tab, wait }
-import ../helpers { Pointer, Silence, buy_hint, fill, middle, run_trains }
+import ../helpers { Pointer, Silence, buy_hint, fill, middle, run_trains, win }
 import ../state/speaker { Speaker }
 
 with test_tabs, Speaker = Silence {}
@@ -87,8 +87,7 @@ test "on a phone that's held sideways, the busiest day can be seen and played" {
   window = open_at("/?day=12", width, height)
   expect window.shows(0)
   window.expect_playable()
-  for _ in 0..10 { window.tab.press("h") }
-  run_trains(window.tab)
+  win(window.tab)
   window.expect_playable()
 }
 

@@ -1,8 +1,8 @@
 import random
 import test_tabs { BrowserTab, becomes_true, css, open_blank_tab, open_tab, wait }
 import ../helpers {
-  Point, Pointer, Silence, award, fill, hinged, lay, middle, readings, run_trains, start_of,
-  tries_left,
+  Point, Pointer, Silence, award, fill, hinged, laid_names, lay, middle, readings, run_trains,
+  start_of, tries_left,
 }
 import ./speaker { Speaker }
 
@@ -252,11 +252,6 @@ fn begin_slide(tab: BrowserTab, pointer: Pointer, word: Str, columns: Int, meanw
   expect tab.bounding_box(css("#board")) == board
 }
 
-// The word on each stall, from the top.
-fn stalls(tab: BrowserTab) -> List<Text> {
-  List.filled_by(5, row => tab.texts(css(".word.stall-{row}")).join("").replace(" ", ""))
-}
-
 test "after a run at a prize fair, a word that's dragged sideways slides on its own stall" {
   set_time_limit(120s)
   (pointer, width, height) = each(
@@ -274,7 +269,7 @@ test "after a run at a prize fair, a word that's dragged sideways slides on its 
   tab.scroll_by(css("#dock"), 0.0, 2000.0)
   begin_slide(tab, pointer, "sparers", -1, () => {})
   pointer.release(tab)
-  expect stalls(tab) == ["FLAVOUR", "BATTLED", "SALUTING", "BUSKING", "SPARERS"]
+  expect laid_names(tab) == ["FLAVOUR", "BATTLED", "SALUTING", "BUSKING", "SPARERS"]
   expect readings(tab) == before[..8] + ["SPARES", "SPA"] and tries_left(tab) == "2 tries left"
   run_trains(tab)
   expect award(tab) == "Silver"
@@ -289,7 +284,7 @@ test "after a run on an ordinary day, a drag lands where it was aimed, or is cal
   run_trains(tab)
   begin_slide(tab, :mouse, "meadow", 1, () => {})
   tab.pointer_up()
-  expect stalls(tab) == words and readings(tab)[6..8] == ["MEOW", "MOW"]
+  expect laid_names(tab) == words and readings(tab)[6..8] == ["MEOW", "MOW"]
 
   run_trains(tab)
   second = middle(tab.bounding_boxes(css(".frame"))[1])
@@ -299,7 +294,7 @@ test "after a run on an ordinary day, a drag lands where it was aimed, or is cal
   }
 
   tab.pointer_up()
-  expect stalls(tab) == ["BOBCAT", "HAMSTER", "CHARIOT", "MEADOW", "BEDROOM"]
+  expect laid_names(tab) == ["BOBCAT", "HAMSTER", "CHARIOT", "MEADOW", "BEDROOM"]
 
   run_trains(tab)
   before = readings(tab)
@@ -352,7 +347,7 @@ test "the market stays still while a word is held, whatever came before or goes 
 
     // The last stall is in sight at the foot of the page, where a shorter page would scroll.
     tab.scroll_by(css("#board"), 0.0, 2000.0)
-    (before, pointer) = (stalls(tab), Pointer.all[rng.below(2)])
+    (before, pointer) = (laid_names(tab), Pointer.all[rng.below(2)])
     word = before[4].lower_ascii()
     start = start_of(tab, word)
     step = if tab.is_visible("Slide {before[4]} left") { -1 } else { 1 }
@@ -360,7 +355,7 @@ test "the market stays still while a word is held, whatever came before or goes 
     begin_slide(tab, pointer, word, step, () => carry_out(other, elsewhere))
     others = readings(tab)[..8]
     pointer.release(tab)
-    expect stalls(tab) == before and readings(tab)[..8] == others
+    expect laid_names(tab) == before and readings(tab)[..8] == others
     expect start_of(tab, word) == start + step
   }
 }

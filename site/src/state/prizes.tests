@@ -1,13 +1,12 @@
 import random { Rng }
 import test_tabs { BrowserTab, css, open_tab, role, wait }
 import ../helpers {
-  Silence, award, buy_hint, fill, lay, readings, run_trains, tries_left, tries_used,
+  Silence, award, best_stars, buy_hint, fill, hold_key, laid_words, lay, readings, run_trains,
+  tries_left, tries_used, win,
 }
 import ./speaker { Speaker }
 
 with test_tabs, Speaker = Silence {}
-
-fn stars(tab: BrowserTab) -> Text? { tab.attribute(css(".notice .stars"), "aria-label") }
 
 test "a run needs every stall, a repeat is free, and a win on the second try is Silver" {
   tab = open_tab("/?prize=42")
@@ -31,7 +30,7 @@ test "a run needs every stall, a repeat is free, and a win on the second try is 
 
   fill(tab, 42)
   run_trains(tab)
-  expect award(tab) == "Silver" and stars(tab) == "3 of 3 stars"
+  expect award(tab) == "Silver" and best_stars(tab) == 3
 }
 
 test "a run counts in every tab as soon as it starts, even after a reload or a change of market" {
@@ -70,14 +69,14 @@ test "once the result is decided, any run is free and leaves it as it is" {
     tab.click("Clear")
   }
 
-  expect award(tab) == "No rosette" and stars(tab) == "2 of 3 stars"
+  expect award(tab) == "No rosette" and best_stars(tab) == 2
   lay(tab, "TERRACE", 1)
   run_trains(tab)
   tab.click("Clear")
   fill(tab, 42)
   run_trains(tab)
   expect award(tab) == "No rosette" and tries_used(tab) == 3
-  expect stars(tab) == "3 of 3 stars"
+  expect best_stars(tab) == 3
 }
 
 test "a hint asks first, and uses a try even if it only says that every stall is ready" {
@@ -101,11 +100,10 @@ test "three hints give no rosette, and after them hints are free and can win thr
   tab.click("Hint")
   expect tab.is_visible("Use your last try for a hint?") and award(tab) == ""
   tab.click("Use a try")
-  expect award(tab) == "No rosette"
+  expect award(tab) == "No rosette" and laid_words(tab).size == 2
 
-  for _ in 0..7 { tab.click("Hint") }
-  run_trains(tab)
-  expect stars(tab) == "3 of 3 stars"
+  win(tab)
+  expect best_stars(tab) == 3
   for button in ["Clear", "Undo"] { tab.click(button) }
   tab.reload()
   expect award(tab) == "No rosette" and tab.texts(css(".tries li")) == ["Hint", "Hint", "Hint"]
@@ -115,9 +113,7 @@ test "a key that's held down doesn't agree to a hint" {
   tab = open_tab("/?prize=43")
   key = each("enter", "space", "h")
   tab.focus("Hint")
-  tab.key_down(key)
-  for _ in 0..6 { tab.key_repeat(key) }
-  tab.key_up(key)
+  hold_key(tab, key, 6)
   expect tries_left(tab) == "3 tries left"
 }
 
@@ -195,15 +191,15 @@ test "what was saved before there were prize fairs is kept, and a fair's hints a
   fair = `"fair 20270109":{"best":3,"words":[{"word":"splat","row":0,"start":5}]}`
   tab.store(:local, "railway-market", `{"markets":{` + "{day},{fair}}}")
   tab.visit("/?prize=20270109")
-  expect tab.count(css(".word")) == 0 and stars(tab) == "0 of 3 stars"
+  expect tab.count(css(".word")) == 0 and best_stars(tab) == 0
   expect tries_left(tab) == "3 tries left"
   fill(tab, 20270109)
   run_trains(tab)
 
   tab.visit("/?day=2")
-  expect tab.is_visible("FLOUR on stall 1") and stars(tab) == "3 of 3 stars"
+  expect tab.is_visible("FLOUR on stall 1") and best_stars(tab) == 3
   tab.visit("/?fair=20270109")
-  expect tab.is_visible("SPLAT on stall 1") and stars(tab) == "3 of 3 stars"
+  expect tab.is_visible("SPLAT on stall 1") and best_stars(tab) == 3
   for _ in 0..4 {
     tab.click("Hint")
     run_trains(tab)

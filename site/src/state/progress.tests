@@ -1,6 +1,8 @@
 import random { Rng }
 import test_tabs { BrowserTab, css, open_tab, wait }
-import ../helpers { Silence, lay, readings, run_trains, save_file, start_of }
+import ../helpers {
+  Silence, best_stars, laid_names, laid_words, lay, load_file, readings, run_trains, save_file,
+}
 import ../rules/backup { Backup }
 import ../rules/prize_record { Record }
 import ./speaker { Speaker }
@@ -37,9 +39,9 @@ fn carry_out(tab: BrowserTab, turn: Turn) {
 }
 
 // Each stall's readings, and the best stars.
-fn shown(tab: BrowserTab) -> (List<List<Text>>, Text?) {
+fn shown(tab: BrowserTab) -> (List<List<Text>>, Int) {
   stalls = List.filled_by(3, row => tab.texts(css("tbody tr:nth-child({row + 1}) .reading")))
-  (stalls, tab.attribute(css(".notice .stars"), "aria-label"))
+  (stalls, best_stars(tab))
 }
 
 test "a market that's played in two tabs goes just as it would in one" {
@@ -98,9 +100,7 @@ test "words that have given way don't return when the saved ones change back" {
   lay(other, "PETAL", 2)
   other.click("Take back PETAL")
   run_trains(tab)
-  for each_tab in [tab, other] {
-    expect laid_words(each_tab).map(it => copy it.word) == ["flour"]
-  }
+  for each_tab in [tab, other] { expect laid_names(each_tab) == ["FLOUR"] }
 }
 
 test "a tab that failed to save keeps what another saved, even if it hasn't heard of that" {
@@ -157,17 +157,6 @@ fn Model.save(edit self, tab: Int) {
   }
 }
 
-fn laid_words(tab: BrowserTab) -> List<SavedWord> {
-  var laid = List<SavedWord>()
-  for row in 0..4 {
-    [letters] = tab.texts(css(".word.stall-{row}")) else continue
-    word = letters.replace(" ", "").lower_ascii()
-    laid.push(SavedWord { word, row, start: start_of(tab, word) })
-  }
-
-  laid
-}
-
 type Step = move | clear | run | other_day | load | reload | fill_or_make_room
 
 const steps = [
@@ -216,10 +205,7 @@ fn take_step(tab: BrowserTab, number: Int, step: Step, edit model: Model) {
     }
     :load => {
       file = Backup.of(Progress { markets: Map.of([loaded], it => ("day 2", it)) }, Record())
-      tab.add_file("file.json", "application/json", file.text())
-      tab.click("Markets")
-      tab.type(css("input[type=file]"), "file.json")
-      tab.click("Close")
+      load_file(tab, file.text())
       model.save(number)
       if model.has_room { model.keep(2, loaded) }
     }

@@ -3,7 +3,8 @@ import json
 import test_tabs { BrowserTab, css, open_blank_tab, open_tab, role, wait }
 import time
 import ../helpers {
-  Silence, award, buy_hint, fill, lay, readings, run_trains, save_file, tries_left, tries_used,
+  Silence, award, best_stars, buy_hint, choose_file, fill, lay, let_messages_go, load_file,
+  readings, run_trains, save_file, tries_left, tries_used, win,
 }
 import ../rules/outings { number_of }
 import ./speaker { Speaker }
@@ -18,8 +19,7 @@ fn all_stored(tab: BrowserTab) -> List<(Text, Text?)> {
 // Day 2 has three stars, day 3 has one word, and today's prize fair is Silver.
 fn after_three_markets() -> BrowserTab {
   tab = open_tab("/?day=2", browser: "old")
-  for _ in 0..8 { tab.click("Hint") }
-  run_trains(tab)
+  win(tab)
   tab.visit("/?day=3")
   lay(tab, "MARKET", 1)
   tab.visit("/?prize=20270109")
@@ -63,22 +63,6 @@ test "the file has what another tab saved, even if this one hasn't heard of it" 
   buy_hint(other)
   for (key, text) in all_stored(other) { tab.store(:local, key, text, is_heard: false) }
   expect save_file(tab) == save_file(other)
-}
-
-// Chooses a file while Markets is open, and returns what the page says to it.
-fn choose(tab: BrowserTab, contents: [u8]) -> Text {
-  wait(20s)
-  tab.add_file("chosen.json", "application/json", contents)
-  tab.type(css("input[type=file]"), "chosen.json")
-  tab.texts(css(".toasts [data-kind]")).join(" ").replace(" ×", "")
-}
-
-// This starts and ends with Markets closed.
-fn load_file(tab: BrowserTab, contents: [u8]) -> Text {
-  tab.click("Markets")
-  said = choose(tab, contents)
-  tab.click(role(:button, "Close"))
-  said
 }
 
 fn screens(tab: BrowserTab, addresses: [Str]) -> List<Text> {
@@ -135,7 +119,7 @@ test "the calendar and the streak show loaded rosettes at once, by when they wer
 
   fresh = open_tab("/", browser: "fresh")
   fresh.click("Markets")
-  expect choose(fresh, save_file(old_one)) == "Loaded 3 markets."
+  expect choose_file(fresh, save_file(old_one)) == "Loaded 3 markets."
   expect fresh.texts(css("a.date"))[4..] == ["5", "6 G", "7 G", "8 G", "9"]
   expect fresh.is_visible("Streak: 2")
 }
@@ -144,23 +128,23 @@ test "a market takes the file's words in every tab and keeps its better stars, a
   old_one = open_tab("/?day=2", browser: "old")
   for _ in 0..4 { old_one.click("Hint") }
   run_trains(old_one)
-  expect old_one.attribute(css(".notice .stars"), "aria-label") == "1 of 3 stars"
+  expect best_stars(old_one) == 1
   file = save_file(old_one)
 
   (first, second) = (open_tab("/?fair=5"), open_tab("/?day=2"))
   first.click("Hint")
   fair = screens(first, ["/?fair=5"])
   first.visit("/?day=2")
-  for _ in 0..8 { first.click("Hint") }
-  run_trains(first)
+  win(first)
   expect second.count(css(".word")) == 4
 
   first.click("Markets")
   for _ in 0..2 {
-    expect choose(first, file) == "Loaded 1 market."
+    let_messages_go()
+    expect choose_file(first, file) == "Loaded 1 market."
     for tab in [first, second] {
       expect tab.count(css(".word")) == 2 and readings(tab) == readings(old_one)
-      expect tab.attribute(css(".notice .stars"), "aria-label") == "3 of 3 stars"
+      expect best_stars(tab) == 3
     }
 
     expect second.is_visible("FLOUR on stall 1") and second.is_visible("PETAL on stall 2")
@@ -238,7 +222,7 @@ test "loading an earlier file gives back no try, and changes no result" {
   }
 
   expect readings(tab) == readings(winner)
-  expect tab.attribute(css(".notice .stars"), "aria-label") == "3 of 3 stars"
+  expect best_stars(tab) == 3
 }
 
 test "a load keeps what another tab saved, even if this one hasn't heard of it" {
@@ -260,7 +244,7 @@ test "a tab whose trains are running keeps its try, and takes up a load when the
   fill(running, 42, wrong: [1])
   running.click("Run the trains")
   running.hide()
-  expect choose(loading, file) == "Loaded 1 market." and running.count(css(".word")) == 5
+  expect choose_file(loading, file) == "Loaded 1 market." and running.count(css(".word")) == 5
   running.show()
   running.click("Skip to the end")
   expect readings(running) == readings(old_one) and tries_used(running) == 2
@@ -269,12 +253,11 @@ test "a tab whose trains are running keeps its try, and takes up a load when the
 test "Undo isn't offered once a load has brought other words" {
   file = save_file(after_three_markets())
   tab = open_tab("/?day=3")
-  tab.add_file("file.json", "application/json", file)
   lay(tab, "CARROT", 3)
   tab.click("Clear")
   tab.click("Markets")
   expect tab.is_visible("Undo")
-  tab.type(css("input[type=file]"), "file.json")
+  choose_file(tab, file)
   expect not tab.is_visible("Undo")
 }
 
@@ -288,7 +271,8 @@ test "moves that a full browser couldn't keep outlast a load, whether or not it'
 
   tab.set_storage_full(false)
   tab.click("Markets")
-  expect choose(tab, file).contains("Loaded 3 markets.")
+  let_messages_go()
+  expect choose_file(tab, file).contains("Loaded 3 markets.")
   expect tab.is_visible("Day 2: Round the bend, 3 of 3 stars")
   tab.reload()
   expect tab.is_visible("SPOON on stall 2")
@@ -364,17 +348,10 @@ test "a whole year's markets go to a fresh browser" {
 
 const unsaved_warning = "Your changes couldn't be saved on this device."
 
-fn win(tab: BrowserTab) {
-  while not tab.is_visible("Every stall is ready for the trains.") { tab.click("Hint") }
-  run_trains(tab)
-}
-
 // What a market shows of its words and its best stars.
-fn words_and_stars(tab: BrowserTab) -> (List<Text>, Text?) {
-  (readings(tab), tab.attribute(css(".notice .stars"), "aria-label"))
-}
+fn words_and_stars(tab: BrowserTab) -> (List<Text>, Int) { (readings(tab), best_stars(tab)) }
 
-fn after_visiting(tab: BrowserTab, address: Str) -> (List<Text>, Text?) {
+fn after_visiting(tab: BrowserTab, address: Str) -> (List<Text>, Int) {
   tab.visit(address)
   words_and_stars(tab)
 }
@@ -395,7 +372,7 @@ test "after a failed save, that tab's win and another tab's are both kept" {
   (a, b) = (after_a_failed_save(), open_tab("/?day=2"))
   for tab in [b, a] { win(tab) }
   (day_5, day_2) = (words_and_stars(a), words_and_stars(b))
-  expect day_5.1 == "3 of 3 stars" and day_2.1 == "3 of 3 stars"
+  expect day_5.1 == 3 and day_2.1 == 3
   a.click("Markets")
   expect a.is_visible("Day 2: Round the bend, 3 of 3 stars")
   expect a.is_visible("Day 5: Word gets around, 3 of 3 stars")
@@ -441,7 +418,7 @@ test "unsaved words give way to those that another tab saves, and the better sta
   a.back()
   for _ in 0..2 {
     for tab in [a, b] {
-      expect words_and_stars(tab) == (petal, some("3 of 3 stars"))
+      expect words_and_stars(tab) == (petal, 3)
       tab.reload()
     }
   }

@@ -1,26 +1,24 @@
 import test_tabs { BrowserTab, css, open_blank_tab, open_tab, wait }
 import time
-import ../helpers { Silence, hinged, lay, readings, run_trains, verdicts }
+import ../helpers {
+  Silence, best_stars, follow_hints, hinged, lay, readings, run_trains, verdicts, win,
+}
 import ../rules/fairs
 import ../rules/prize_fairs
 import ./speaker { Speaker }
 
 with test_tabs, Speaker = Silence {}
 
-fn win_opening_day(tab: BrowserTab) {
-  lay(tab, "SPOON", 2)
-  tab.click("Slide SPOON right")
-  lay(tab, "BEARD", 3)
-  tab.click("Slide BEARD left")
-  run_trains(tab)
-}
-
 fn title(tab: BrowserTab) -> Text { tab.texts(css(".notice h2")).join("") }
 
 test "winning a day offers the next, which is also where the page then opens" {
   tab = open_tab("/")
   expect readings(tab) == ["PLANT", "PLAT"] and not tab.is_visible("Next day")
-  win_opening_day(tab)
+  lay(tab, "SPOON", 2)
+  tab.click("Slide SPOON right")
+  lay(tab, "BEARD", 3)
+  tab.click("Slide BEARD left")
+  run_trains(tab)
   expect tab.is_visible("9 of 9 coins") and tab.is_visible("Every stall traded all day!")
   expect tab.count(css(".confetti")) == 1
   tab.click("Next day")
@@ -44,7 +42,7 @@ test "each market keeps its words through a reload" {
 
 test "the list of markets shows the best stars, and not the latest" {
   tab = open_tab("/?day=1")
-  win_opening_day(tab)
+  win(tab)
   tab.click("Take back BEARD")
   run_trains(tab)
   expect tab.is_visible("6 of 9 coins")
@@ -130,7 +128,7 @@ test "stars that were saved for a fair belong to its number, and to no other mar
   tab.store(:local, "railway-market", `{"markets":{"fair 7":{"best":2},"day 8":{"best":1}}}`)
   for (address, stars) in [("fair=7", 2), ("day=7", 0), ("fair=8", 0), ("day=8", 1)] {
     tab.visit("/?{address}")
-    expect tab.attribute(css(".notice .stars"), "aria-label") == "{stars} of 3 stars"
+    expect best_stars(tab) == stars
   }
 }
 
@@ -141,7 +139,7 @@ test "a mistyped address opens the first day" {
 test "two tabs keep each other's progress" {
   first = open_tab("/?day=1")
   second = open_tab("/?day=2")
-  win_opening_day(first)
+  win(first)
   lay(second, "FLOUR", 1)
   first.visit("/")
   expect title(first) == "Round the bend" and first.is_visible("FLOUR on stall 1")
@@ -159,7 +157,7 @@ test "a tab that was left open doesn't wipe out the words that another has laid"
 test "a day that ends in one tab keeps its stars, and the words that another has since laid" {
   first = open_tab("/?day=1")
   second = open_tab("/?day=1")
-  for _ in 0..4 { first.click("Hint") }
+  follow_hints(first)
   first.click("Run the trains")
   second.reload()
   second.click("Take back SPOON")
@@ -168,7 +166,7 @@ test "a day that ends in one tab keeps its stars, and the words that another has
   second.reload()
   for tab in [first, second] {
     expect readings(tab) == ["PLANT", "PLAT", "BEAD", "BED"]
-    expect tab.attribute(css(".notice .stars"), "aria-label") == "3 of 3 stars"
+    expect best_stars(tab) == 3
   }
 }
 
@@ -218,8 +216,7 @@ test "once every day is won, the page opens at today's fair, and its address say
 
 test "going from a full market to a smaller one leaves nothing behind" {
   tab = open_tab("/?day=12")
-  for _ in 0..10 { tab.click("Hint") }
-  run_trains(tab)
+  win(tab)
   tab.click("Take back STARRING")
   tab.click("STARRING")
   tab.click("Markets")
@@ -229,7 +226,7 @@ test "going from a full market to a smaller one leaves nothing behind" {
 
 test "Back returns to a day that was won at the site's own address" {
   tab = open_tab("/")
-  win_opening_day(tab)
+  win(tab)
   tab.click("Next day")
   tab.back()
   expect title(tab) == "Opening day"
