@@ -1,5 +1,6 @@
 import test_tabs { BrowserTab, css, open_tab, wait }
 import ./helpers { Silence, follow_hints, hinged, hold_key, lay }
+import ./layout_helpers { Point, Pointer, awning_size, left_margin, scale, stall_pitch, top_margin }
 import ./state/commands { commands }
 import ./state/speaker { Speaker }
 
@@ -137,8 +138,8 @@ test "each stall is drawn with its own awnings, and each word starts in its own 
   wait(1s)
   board = tab.bounding_box(css("#board"))
   word = tab.bounding_box(css("#laid-bellow"))
-  expect ((word.x - board.x) * 700.0 / board.width).round() == 20.0 + 3.0 * 60.0
-  expect ((word.y - board.y) * 700.0 / board.width).round() == 84.0 + 128.0
+  expect ((word.x - board.x) / scale(tab)).round() == left_margin + 3.0 * awning_size
+  expect ((word.y - board.y) / scale(tab)).round() == top_margin + stall_pitch
 }
 
 test "each stall has its number on its left end, within the picture" {
@@ -214,10 +215,10 @@ test "a word leaves every key with Alt, Ctrl or Meta to the browser" {
 
 test "a word on the cart that rises under the pointer stays under it, wherever that is on it" {
   tab = open_tab("/")
-  (page, tag) = (tab.bounding_box(css("html")), tab.bounding_box("SPOON"))
-  y = tag.y - page.y + each(1.0, tag.height / 2.0, tag.height - 1.0)
+  tag = tab.bounding_box("SPOON")
+  y = tag.y + each(1.0, tag.height / 2.0, tag.height - 1.0)
   for x in [20.0, 21.0, 22.0] {
-    tab.point_at(css("html"), tag.x + x, y)
+    Pointer.mouse.move(tab, Point { x: tag.x + x, y })
     wait(1s)
     expect tab.count(css(".tag:hover")) == 1
   }

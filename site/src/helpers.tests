@@ -1,4 +1,5 @@
-import test_tabs { BoundingBox, BrowserTab, css, role, wait }
+// Playing the page and reading it back. For where things are on it, see layout_helpers.tests.
+import test_tabs { BrowserTab, css, role, wait }
 import ./rules/folding { Placement }
 import ./rules/market { Market }
 import ./rules/played { SavedWord }
@@ -139,36 +140,4 @@ pub fn load_file(tab: BrowserTab, contents: [u8]) -> ignorable Text {
   said = choose_file(tab, contents)
   tab.click(role(:button, "Close"))
   said
-}
-
-pub type Pointer = mouse | finger
-
-// A point in the window, which stays where it is even if the page moves under it.
-pub data Point { x: F64, y: F64 }
-
-pub fn middle(box: BoundingBox) -> Point {
-  Point { x: box.x + box.width / 2.0, y: box.y + box.height / 2.0 }
-}
-
-pub fn Pointer.press(self, tab: BrowserTab, at: Point) {
-  page = tab.bounding_box(css("html"))
-  if self == :finger {
-    return tab.finger_down(css("html"), at.x - page.x, at.y - page.y)
-  }
-
-  tab.point_at(css("html"), at.x - page.x, at.y - page.y)
-  tab.pointer_down()
-}
-
-pub fn Pointer.move(self, tab: BrowserTab, to: Point) {
-  page = tab.bounding_box(css("html"))
-  if self == :finger {
-    return tab.finger_move(css("html"), to.x - page.x, to.y - page.y)
-  }
-
-  tab.point_at(css("html"), to.x - page.x, to.y - page.y)
-}
-
-pub fn Pointer.release(self, tab: BrowserTab) {
-  if self == :finger { tab.finger_up() } else { tab.pointer_up() }
 }

@@ -1,5 +1,6 @@
 import test_tabs { BrowserTab, css, open_tab, wait }
 import ../helpers { Silence, choose_file, hold_key }
+import ../layout_helpers { open_at }
 import ../state/speaker { Speaker }
 
 with test_tabs, Speaker = Silence {}
@@ -16,8 +17,8 @@ fn tab_to(tab: BrowserTab, button: Str) {
 test "both buttons work by clicks or by keys on a laptop or a phone, and the message is in sight" {
   set_time_limit(120s)
   (width, height) = each((1280, 720), (390, 700))
-  tab = open_tab("/?day=3")
-  tab.resize(width, height)
+  window = open_at("/?day=3", width, height)
+  tab = window.tab
   tab.press("h")
   if each(false, true) {
     for button in ["Markets", "Save progress", "Load progress"] { tab.click(button) }
@@ -33,14 +34,9 @@ test "both buttons work by clicks or by keys on a laptop or a phone, and the mes
   choose_file(tab, file.body)
   wait(1s)
   expect tab.is_visible("Loaded 1 market.")
-  message = tab.bounding_box(css(".toasts [data-kind]"))
-  buttons = tab.bounding_boxes(css(".transfer button"))
-  for box in buttons + [message] {
-    expect 0.0 <= box.x and box.x + box.width <= F64(width)
-    expect 0.0 <= box.y and box.y + box.height <= F64(height)
-  }
-
-  expect not buttons.any(box => box.overlaps(message))
+  (message, buttons) = (css(".toasts [data-kind]"), css(".transfer button"))
+  expect window.holds(message) and window.holds(buttons)
+  expect not tab.bounding_boxes(buttons).any(box => box.overlaps(tab.bounding_box(message)))
   expect not tab.overflows_horizontally(css("html, dialog"))
 }
 

@@ -2,6 +2,7 @@ import test_tabs { BrowserTab, css, open_tab, wait }
 import ../helpers {
   Silence, arrangement, award, buy_hint, fill, place, run_trains, start_of, tries_left, win,
 }
+import ../layout_helpers { Pointer, Viewport, awning_at, middle, open_at }
 import ../rules/folding { Placement }
 import ../rules/prize_fairs
 import ../state/speaker { Speaker }
@@ -9,64 +10,54 @@ import ../state/speaker { Speaker }
 with test_tabs, Speaker = Silence {}
 
 // Prize fair 42 has three trains, and long words.
-fn open_at_size() -> BrowserTab {
-  tab = open_tab("/?prize=42")
+fn open_at_size() -> Viewport {
   (width, height) = each((1280, 720), (390, 700))
-  tab.resize(width, height)
-  expect tab.count(css("thead time")) == 3
-  tab
+  window = open_at("/?prize=42", width, height)
+  expect window.tab.count(css("thead time")) == 3
+  window
 }
 
-fn is_in_sight(tab: BrowserTab, target: Str) -> Bool {
-  window_height = if tab.bounding_box(css("html")).width > 900.0 { 720.0 } else { 700.0 }
-  tab.bounding_boxes(target).all(box => 0.0 <= box.y and box.y + box.height <= window_height)
-}
-
-fn is_clear_of_cart(tab: BrowserTab, target: Str) -> Bool {
-  is_in_sight(tab, target) and not tab.bounding_box(target).overlaps(tab.bounding_box(css("#dock")))
-}
-
-fn scroll_to_stall(tab: BrowserTab, stall: Int) {
+fn scroll_to_stall(window: Viewport, stall: Int) {
   plate = css(".number-plate", text: "{stall}")
-  tab.scroll_by(css("#dock"), 0.0, tab.bounding_box(plate).y - 100.0)
+  window.tab.scroll_by(css("#dock"), 0.0, window.tab.bounding_box(plate).y - 100.0)
   wait(1s)
-  expect is_clear_of_cart(tab, plate)
+  expect window.shows(plate)
 }
 
-fn drag(tab: BrowserTab, placement: Placement, stall: Int) {
-  scroll_to_stall(tab, stall)
-  scale = tab.bounding_box(css("#board")).width / 700.0
-  middle = 20 + 60 * placement.start + 30 * placement.word.size
-  tab.hover(css("#cart-{placement.word}"))
-  tab.pointer_down()
-  tab.point_at(css("#board"), F64(middle) * scale, F64(128 * stall - 14) * scale)
-  tab.pointer_up()
+fn drag(window: Viewport, placement: Placement, stall: Int) {
+  tab = window.tab
+  scroll_to_stall(window, stall)
+  Pointer.mouse.press(tab, middle(tab.bounding_box(css("#cart-{placement.word}"))))
+  Pointer.mouse.move(tab, awning_at(tab, stall, placement.start, count: placement.word.size))
+  Pointer.mouse.release(tab)
 }
 
 // Stalls are filled from the top, so the focus goes to the right one.
-fn lay_by_keys(tab: BrowserTab, placement: Placement) {
+fn lay_by_keys(window: Viewport, placement: Placement) {
+  tab = window.tab
   tab.press_in(css("#cart-{placement.word}"), "enter")
   tab.press("enter")
   while start_of(tab, placement.word) < placement.start { tab.press("right") }
   while start_of(tab, placement.word) > placement.start { tab.press("left") }
   wait(1s)
-  expect is_clear_of_cart(tab, css("#laid-{placement.word}"))
+  expect window.shows(css("#laid-{placement.word}"))
 }
 
 type Means = dragging | clicks | keys
 
 test "a prize fair can be won by dragging, by clicks or by keys, on a laptop or a phone" {
   set_time_limit(120s)
-  tab = open_at_size()
+  window = open_at_size()
+  tab = window.tab
   means = each(Means.all)
   for row, placement in arrangement(prize_fairs.market(42), []) {
     match means {
-      :dragging => drag(tab, placement, row + 1)
+      :dragging => drag(window, placement, row + 1)
       :clicks => place(tab, placement, row + 1)
-      :keys => lay_by_keys(tab, placement)
+      :keys => lay_by_keys(window, placement)
     }
 
-    expect is_in_sight(tab, css(".tag, .tries")) and tries_left(tab) == "3 tries left"
+    expect window.holds(css(".tag, .tries")) and tries_left(tab) == "3 tries left"
   }
 
   if means == :keys {
@@ -77,22 +68,23 @@ test "a prize fair can be won by dragging, by clicks or by keys, on a laptop or 
     run_trains(tab)
   }
 
-  expect award(tab) == "Gold" and is_in_sight(tab, css(".tries"))
+  expect award(tab) == "Gold" and window.holds(css(".tries"))
   expect not tab.overflows_horizontally(css("html, .tries, .tag"))
 }
 
 test "every stall can be scrolled clear of the cart when that's at its tallest" {
   set_time_limit(120s)
-  tab = open_at_size()
+  window = open_at_size()
+  tab = window.tab
   fill(tab, 42)
   run_trains(tab)
   tab.click("Hint")
   expect tab.count(css(".result, .hint, .tries .rosette")) == 3
-  for stall in 1..=5 { scroll_to_stall(tab, stall) }
+  for stall in 1..=5 { scroll_to_stall(window, stall) }
 }
 
 test "the calendar fits a phone" {
-  tab = open_at_size()
+  tab = open_at_size().tab
   tab.click("Markets")
   expect not tab.overflows_horizontally(css("html, dialog, .dates"))
 }
@@ -137,7 +129,7 @@ test "a won fair still leads on to an ordinary fair" {
 }
 
 test "the tries are as tall with a result as without one" {
-  tab = open_at_size()
+  tab = open_at_size().tab
   height = tab.bounding_box(css(".tries")).height
   for _ in 0..3 { buy_hint(tab) }
   expect award(tab) == "No rosette" and tab.bounding_box(css(".tries")).height == height

@@ -1,22 +1,15 @@
 import random
 import test_tabs { BrowserTab, becomes_true, css, open_blank_tab, open_tab, wait }
 import ../helpers {
-  Point, Pointer, Silence, award, fill, hinged, laid_names, lay, middle, readings, run_trains,
-  start_of, tries_left,
+  Silence, award, fill, hinged, laid_names, lay, readings, run_trains, start_of, tries_left,
 }
+import ../layout_helpers { Point, Pointer, awning_at, awning_size, middle, scale }
 import ./speaker { Speaker }
 
 with test_tabs, Speaker = Silence {}
 
-// The middle of an awning, in pixels from the board's corner. Stalls are counted from 1.
-fn awning_at(tab: BrowserTab, stall: Int, column: Int) -> (F64, F64) {
-  scale = tab.bounding_box(css("#board")).width / 700.0
-  (F64(50 + 60 * column) * scale, F64(128 * stall - 14) * scale)
-}
-
 fn point_at_awning(tab: BrowserTab, stall: Int, column: Int) {
-  (x, y) = awning_at(tab, stall, column)
-  tab.point_at(css("#board"), x, y)
+  Pointer.mouse.move(tab, awning_at(tab, stall, column))
 }
 
 // BEARD is on the third stall, in the columns 4 to 8, and the pointer is holding its A.
@@ -97,9 +90,8 @@ test "a finger can slide a word on a phone" {
   tab.tap("BEARD")
   tab.tap("Lay BEARD on stall 3")
   wait(1s)
-  (x, y) = awning_at(tab, 3, 6)
-  tab.finger_down(css("#board"), x, y)
-  tab.finger_move(css("#board"), awning_at(tab, 3, 5).0, y)
+  Pointer.finger.press(tab, awning_at(tab, 3, 6))
+  Pointer.finger.move(tab, awning_at(tab, 3, 5))
   tab.finger_up()
   expect hinged(tab, "BEARD") == "AR"
 }
@@ -124,8 +116,7 @@ test "on a phone, a word that's dropped on the cart doesn't land on the stall be
   tab.pointer_down()
   tab.scroll_by(css("html"), 0, -600)
   point_at_awning(tab, 5, 5)
-  expect tab.bounding_box(css("#board")).y + awning_at(tab, 5, 5).1
-    > tab.bounding_box(css("#dock")).y
+  expect awning_at(tab, 5, 5).y > tab.bounding_box(css("#dock")).y
   tab.pointer_up()
   expect tab.count(css(".word")) == 0
 }
@@ -229,10 +220,9 @@ test "a drag doesn't undo a move that's made while a finger is on the word" {
   lay(tab, "SPOON", 2)
   lay(tab, "BEARD", 3)
   wait(1s)
-  (x, y) = awning_at(tab, 3, 6)
-  tab.finger_down(css("#board"), x, y)
+  Pointer.finger.press(tab, awning_at(tab, 3, 6))
   tab.click("Slide SPOON right")
-  tab.finger_move(css("#board"), awning_at(tab, 3, 5).0, y)
+  Pointer.finger.move(tab, awning_at(tab, 3, 5))
   tab.finger_up()
   expect hinged(tab, "SPOON") == "PO" and hinged(tab, "BEARD") == "AR"
 }
@@ -242,7 +232,7 @@ test "a drag doesn't undo a move that's made while a finger is on the word" {
 fn begin_slide(tab: BrowserTab, pointer: Pointer, word: Str, columns: Int, meanwhile: fn()) {
   wait(1s)
   (board, from) = (tab.bounding_box(css("#board")), middle(tab.bounding_box(css("#laid-{word}"))))
-  distance = F64(60 * columns) * board.width / 700.0
+  distance = F64(columns) * awning_size * scale(tab)
   pointer.press(tab, from)
   pointer.move(tab, Point { ..from, x: from.x + 0.7 * distance })
   expect tab.bounding_box(css("#board")) == board
