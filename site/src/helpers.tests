@@ -46,6 +46,9 @@ pub fn win(tab: BrowserTab) {
   expect tab.is_visible("Every stall traded all day!")
 }
 
+// The name of the market that's open.
+pub fn title(tab: BrowserTab) -> Text { tab.texts(css(".notice h2")).join("") }
+
 // The best stars of the market that's open.
 pub fn best_stars(tab: BrowserTab) -> Int {
   label = tab.attribute(css(".notice .stars"), "aria-label")
@@ -116,6 +119,14 @@ pub fn award(tab: BrowserTab) -> Text { tab.texts(css(".tries .award")).join("")
 pub fn buy_hint(tab: BrowserTab) {
   tab.click("Hint")
   tab.click("Use a try")
+}
+
+// All that the page shows at each of these addresses.
+pub fn screens(tab: BrowserTab, addresses: [Str]) -> List<Text> {
+  addresses.map(address => {
+    tab.visit(address)
+    tab.screen()
+  })
 }
 
 // This starts and ends with Markets closed.

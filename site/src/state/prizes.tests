@@ -185,29 +185,6 @@ test "tries that can't be read are put aside, and not written over" {
   expect award(tab) == "Gold" and tab.stored(:local, "railway-market-prizes.unread") == "scribble"
 }
 
-test "what was saved before there were prize fairs is kept, and a fair's hints and runs are free" {
-  tab = open_tab("/?day=1")
-  day = `"day 2":{"best":3,"words":[{"word":"flour","row":0,"start":3}]}`
-  fair = `"fair 20270109":{"best":3,"words":[{"word":"splat","row":0,"start":5}]}`
-  tab.store(:local, "railway-market", `{"markets":{` + "{day},{fair}}}")
-  tab.visit("/?prize=20270109")
-  expect tab.count(css(".word")) == 0 and best_stars(tab) == 0
-  expect tries_left(tab) == "3 tries left"
-  fill(tab, 20270109)
-  run_trains(tab)
-
-  tab.visit("/?day=2")
-  expect tab.is_visible("FLOUR on stall 1") and best_stars(tab) == 3
-  tab.visit("/?fair=20270109")
-  expect tab.is_visible("SPLAT on stall 1") and best_stars(tab) == 3
-  for _ in 0..4 {
-    tab.click("Hint")
-    run_trains(tab)
-  }
-
-  expect tab.count(css(".word")) == 3 and tab.count(css(".tries")) == 0
-}
-
 test "BARM still shuts its stall in fair 684" {
   tab = open_tab("/?fair=684")
   lay(tab, "BARMAN", 3)

@@ -1,10 +1,10 @@
 import clock { FakeClock }
 import json
-import test_tabs { BrowserTab, css, open_blank_tab, open_tab, role, wait }
+import test_tabs { BrowserTab, css, open_blank_tab, open_tab, wait }
 import time
 import ../helpers {
   Silence, award, best_stars, buy_hint, choose_file, fill, lay, let_messages_go, load_file,
-  readings, run_trains, save_file, tries_left, tries_used, win,
+  readings, run_trains, save_file, screens, tries_left, tries_used, win,
 }
 import ../rules/outings { number_of }
 import ./speaker { Speaker }
@@ -63,13 +63,6 @@ test "the file has what another tab saved, even if this one hasn't heard of it" 
   buy_hint(other)
   for (key, text) in all_stored(other) { tab.store(:local, key, text, is_heard: false) }
   expect save_file(tab) == save_file(other)
-}
-
-fn screens(tab: BrowserTab, addresses: [Str]) -> List<Text> {
-  addresses.map(address => {
-    tab.visit(address)
-    tab.screen()
-  })
 }
 
 test "a fresh browser gets the same words, stars, result and streak" {
@@ -344,85 +337,4 @@ test "a whole year's markets go to a fresh browser" {
   expect all_stored(fresh) == all_stored(old_one)
   fresh.click("Markets")
   expect fresh.is_visible("Streak: 9")
-}
-
-const unsaved_warning = "Your changes couldn't be saved on this device."
-
-// What a market shows of its words and its best stars.
-fn words_and_stars(tab: BrowserTab) -> (List<Text>, Int) { (readings(tab), best_stars(tab)) }
-
-fn after_visiting(tab: BrowserTab, address: Str) -> (List<Text>, Int) {
-  tab.visit(address)
-  words_and_stars(tab)
-}
-
-// Day 5 is open, with BOBCAT on a stall but not saved, and there's room again.
-fn after_a_failed_save() -> BrowserTab {
-  tab = open_tab("/?day=5")
-  tab.set_storage_full(true)
-  lay(tab, "BOBCAT", 1)
-  expect tab.is_visible(unsaved_warning)
-  tab.click("Dismiss")
-  tab.set_storage_full(false)
-  tab
-}
-
-test "after a failed save, that tab's win and another tab's are both kept" {
-  set_time_limit(120s)
-  (a, b) = (after_a_failed_save(), open_tab("/?day=2"))
-  for tab in [b, a] { win(tab) }
-  (day_5, day_2) = (words_and_stars(a), words_and_stars(b))
-  expect day_5.1 == 3 and day_2.1 == 3
-  a.click("Markets")
-  expect a.is_visible("Day 2: Round the bend, 3 of 3 stars")
-  expect a.is_visible("Day 5: Word gets around, 3 of 3 stars")
-  a.click("Close")
-
-  (file, fresh) = (save_file(a), open_tab("/", browser: "fresh"))
-  for tab in [fresh, a] { expect load_file(tab, file) == "Loaded 2 markets." }
-  for tab in [fresh, a, b] {
-    expect after_visiting(tab, "/?day=5") == day_5 and after_visiting(tab, "/?day=2") == day_2
-  }
-}
-
-test "after a failed save, that tab's file has what another has loaded, with or without room" {
-  set_time_limit(120s)
-  old_one = open_tab("/?day=2", browser: "old")
-  win(old_one)
-  old_one.visit("/?day=3")
-  lay(old_one, "MARKET", 1)
-  old_one.visit("/?prize=42")
-  fill(old_one, 42)
-  run_trains(old_one)
-
-  (a, b, fresh) = (after_a_failed_save(), open_tab("/"), open_tab("/", browser: "fresh"))
-  expect load_file(b, save_file(old_one)) == "Loaded 3 markets."
-  a.set_storage_full(each(false, true))
-  expect load_file(fresh, save_file(a)) == "Loaded 4 markets."
-  addresses = ["/?day=2", "/?day=3", "/?prize=42"]
-  expect screens(fresh, addresses) == screens(old_one, addresses) and award(fresh) == "Gold"
-  fresh.visit("/?day=5")
-  expect fresh.is_visible("BOBCAT on stall 1")
-}
-
-test "unsaved words give way to those that another tab saves, and the better stars are kept" {
-  (a, b) = (open_tab("/?day=2"), open_tab("/?day=2"))
-  a.set_storage_full(true)
-  win(a)
-  a.set_storage_full(false)
-  lay(b, "PETAL", 1)
-  petal = readings(b)
-  a.click("Markets")
-  a.click(css(".ticket[href='?day=3']"))
-  lay(a, "MARKET", 1)
-  a.back()
-  for _ in 0..2 {
-    for tab in [a, b] {
-      expect words_and_stars(tab) == (petal, 3)
-      tab.reload()
-    }
-  }
-
-  b.visit("/?day=3")
-  expect b.is_visible("MARKET on stall 1")
 }

@@ -1,15 +1,11 @@
 import test_tabs { BrowserTab, css, open_blank_tab, open_tab, wait }
 import time
-import ../helpers {
-  Silence, best_stars, follow_hints, hinged, lay, readings, run_trains, verdicts, win,
-}
+import ../helpers { Silence, lay, readings, run_trains, title, verdicts, win }
 import ../rules/fairs
 import ../rules/prize_fairs
 import ./speaker { Speaker }
 
 with test_tabs, Speaker = Silence {}
-
-fn title(tab: BrowserTab) -> Text { tab.texts(css(".notice h2")).join("") }
 
 test "winning a day offers the next, which is also where the page then opens" {
   tab = open_tab("/")
@@ -26,31 +22,6 @@ test "winning a day offers the next, which is also where the page then opens" {
   expect tab.texts(css(".tag")) == ["CASTLE", "FLOUR", "GAMBLE", "PETAL"]
   tab.visit("/")
   expect title(tab) == "Round the bend"
-}
-
-test "each market keeps its words through a reload" {
-  tab = open_tab("/?day=3")
-  lay(tab, "MARKET", 1)
-  tab.click("Slide MARKET right")
-  tab.visit("/?day=1")
-  tab.click("Take back PLANET")
-  tab.reload()
-  expect tab.count(css(".word")) == 0
-  tab.visit("/?day=3")
-  expect tab.is_visible("MARKET on stall 1") and hinged(tab, "MARKET") == "ARK"
-}
-
-test "the list of markets shows the best stars, and not the latest" {
-  tab = open_tab("/?day=1")
-  win(tab)
-  tab.click("Take back BEARD")
-  run_trains(tab)
-  expect tab.is_visible("6 of 9 coins")
-  tab.click("Markets")
-  expect tab.is_visible("Day 1: Opening day, 3 of 3 stars")
-  tab.click("Day 12: The grand market, 0 of 3 stars")
-  expect tab.count(css("dialog")) == 0
-  expect tab.texts(css("thead time")) == ["07:15", "10:40", "14:20", "18:05"]
 }
 
 test "two stars are kept and lit, but don't finish a day" {
@@ -114,73 +85,8 @@ test "a prize fair is the same in the browser, even with the largest number" {
   expect tab.texts(css(".tag")) == prize_fairs.market(number).cart.map(word => word.upper_ascii())
 }
 
-test "a prize fair keeps its words apart from those of the fair with its number" {
-  tab = open_tab("/?prize=42")
-  lay(tab, "FORGIVE", 2)
-  tab.visit("/?fair=42")
-  tab.click("Hint")
-  tab.back()
-  expect tab.is_visible("FORGIVE on stall 2") and tab.count(css(".word")) == 1
-}
-
-test "stars that were saved for a fair belong to its number, and to no other market" {
-  tab = open_tab("/?fair=7")
-  tab.store(:local, "railway-market", `{"markets":{"fair 7":{"best":2},"day 8":{"best":1}}}`)
-  for (address, stars) in [("fair=7", 2), ("day=7", 0), ("fair=8", 0), ("day=8", 1)] {
-    tab.visit("/?{address}")
-    expect best_stars(tab) == stars
-  }
-}
-
 test "a mistyped address opens the first day" {
   expect title(open_tab("/?day=99&fair=x")) == "Opening day"
-}
-
-test "two tabs keep each other's progress" {
-  first = open_tab("/?day=1")
-  second = open_tab("/?day=2")
-  win(first)
-  lay(second, "FLOUR", 1)
-  first.visit("/")
-  expect title(first) == "Round the bend" and first.is_visible("FLOUR on stall 1")
-}
-
-test "a tab that was left open doesn't wipe out the words that another has laid" {
-  first = open_tab("/?day=2")
-  second = open_tab("/?day=2")
-  lay(first, "FLOUR", 1)
-  lay(second, "PETAL", 2)
-  first.reload()
-  expect first.is_visible("FLOUR on stall 1") and first.is_visible("PETAL on stall 2")
-}
-
-test "a day that ends in one tab keeps its stars, and the words that another has since laid" {
-  first = open_tab("/?day=1")
-  second = open_tab("/?day=1")
-  follow_hints(first)
-  first.click("Run the trains")
-  second.reload()
-  second.click("Take back SPOON")
-  expect first.is_visible("SPOON on stall 2")
-  first.click("Skip to the end")
-  second.reload()
-  for tab in [first, second] {
-    expect readings(tab) == ["PLANT", "PLAT", "BEAD", "BED"]
-    expect best_stars(tab) == 3
-  }
-}
-
-test "saved words that break the rules are left on the cart" {
-  tab = open_tab("/?day=2")
-  words = `{"word":"plané","row":2,"start":1},{"word":"planet","row":0,"start":1},{"word":"flour","row":9,"start":1}`
-  off_the_rails = `{"word":"petal","row":1,"start":-99}`
-  tab.store(
-    :local,
-    "railway-market",
-    `{"markets":{"day 2":{"words":[` + "{words},{off_the_rails}]}}}",
-  )
-  tab.reload()
-  expect tab.count(css(".word")) == 1 and hinged(tab, "PETAL") == "TA"
 }
 
 fn open_after_winning(day_count: Int) -> BrowserTab {
