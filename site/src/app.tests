@@ -223,3 +223,18 @@ test "a word on the cart that rises under the pointer stays under it, wherever t
     expect tab.count(css(".tag:hover")) == 1
   }
 }
+
+test "Escape or Close shuts a dialog, and the focus goes back to its button" {
+  (tab, button) = (open_tab("/"), each("Markets", "How to play"))
+  tab.click(button)
+  expect tab.texts(css("dialog h2")) == [button]
+  if each(false, true) { tab.click("Close") } else { tab.press("escape") }
+  expect tab.count(css("dialog")) == 0 and tab.is_focused(button)
+}
+
+test "while Markets is open, H gives no hint and ? opens no second dialog" {
+  tab = open_tab("/?day=3")
+  tab.click("Markets")
+  for key in ["h", "?"] { tab.press(key) }
+  expect tab.texts(css("dialog h2")) == ["Markets"] and tab.count(css(".word, .hint")) == 0
+}

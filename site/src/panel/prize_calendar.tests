@@ -173,3 +173,17 @@ test "a file, another tab and a reload all have the result of a run that's under
   tab.click("Markets")
   expect said_of_today(tab) == as_gold
 }
+
+test "during a run, another tab's rosette shows at once, but a prize fair's run holds the streak" {
+  (address, streak_meanwhile) = each(("/?prize=42", "Streak: 0"), ("/?day=1", "Streak: 1"))
+  (running, winner) = (open_tab(address), open_tab("/?prize=20261230"))
+  running.set_frame_rate(10)
+  if address == "/?prize=42" { fill(running, 42) }
+  fill(winner, 20261230)
+  for button in ["Run the trains", "Markets"] { running.click(button) }
+  run_trains(winner)
+  expect running.is_disabled("Load progress") and running.is_visible("30 December 2026: Gold")
+  expect running.is_visible(streak_meanwhile)
+  wait(30s)
+  expect running.is_enabled("Load progress") and running.is_visible("Streak: 1")
+}

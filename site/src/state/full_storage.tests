@@ -140,6 +140,35 @@ test "unsaved words give way to those that another tab saves, and the better sta
   expect b.is_visible("MARKET on stall 1")
 }
 
+test "if storage fills during a winning run, a reload keeps the rosette and not the stars" {
+  tab = open_tab("/?prize=42")
+  fill(tab, 42)
+  tab.click("Run the trains")
+  tab.set_storage_full(true)
+  tab.click("Skip to the end")
+  expect award(tab) == "Gold" and best_stars(tab) == 3 and tab.is_visible(unsaved_warning)
+  expect Backup.read(save_file(tab)).progress.markets.get("prize 42")?.best == 3
+  tab.reload()
+  expect award(tab) == "Gold" and laid_words(tab).size == 5 and best_stars(tab) == 0
+}
+
+fn file_with_day_2(market: SavedMarket) -> Text {
+  Backup.of(Progress { markets: Map.of([market], it => ("day 2", it)) }, Record()).text()
+}
+
+test "a file's words replace unsaved ones, and unsaved stars are kept" {
+  tab = open_tab("/?day=2")
+  tab.set_storage_full(true)
+  win(tab)
+  tab.set_storage_full(false)
+  petal = SavedWord { word: "petal", row: 1, start: 3 }
+  expect load_file(tab, file_with_day_2(SavedMarket { words: [petal] })) == "Loaded 1 market."
+  for _ in 0..2 {
+    expect laid_words(tab) == [petal] and best_stars(tab) == 3
+    tab.reload()
+  }
+}
+
 // What one tab hasn't saved of one day.
 data Owed { words: List<SavedWord>? = none, stars: Stars = 0 }
 
@@ -220,8 +249,7 @@ fn take_step(tab: BrowserTab, number: Int, step: Step, edit model: Model) {
       tab.click(css(".ticket[href='?day={5 - day_of(tab)}']"))
     }
     :load => {
-      file = Backup.of(Progress { markets: Map.of([loaded], it => ("day 2", it)) }, Record())
-      load_file(tab, file.text())
+      load_file(tab, file_with_day_2(loaded))
       model.save(number)
       if model.has_room { model.keep(2, loaded) }
     }

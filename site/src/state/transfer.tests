@@ -338,3 +338,14 @@ test "a whole year's markets go to a fresh browser" {
   fresh.click("Markets")
   expect fresh.is_visible("Streak: 9")
 }
+
+test "with no room to put unreadable tries aside, a load is refused but a hint is still given" {
+  old_one = open_tab("/?prize=42", browser: "old")
+  buy_hint(old_one)
+  tab = open_tab("/?prize=42")
+  tab.store(:local, "railway-market-prizes", "x".repeat(3_000_000))
+  stored = all_stored(tab)
+  expect load_file(tab, save_file(old_one)) == not_kept and all_stored(tab) == stored
+  buy_hint(tab)
+  expect tab.count(css(".hint")) == 1 and tries_left(tab) == "2 tries left"
+}
