@@ -1,5 +1,7 @@
 // The words and the best stars of each market that's been played.
 import json { Json }
+import ./game { Game }
+import ./market { Market }
 import ./outings { Outing }
 import ./takings { Stars }
 
@@ -18,6 +20,24 @@ pub fn key_of(outing: Outing) -> Text {
     :fair(number) => "fair {number}"
     :prize(number) => "prize {number}"
   }
+}
+
+pub fn words_of(game: Game) -> List<SavedWord> {
+  var words = List<SavedWord>()
+  for row, laid in game.rows {
+    if laid is some(placement) {
+      words.push(SavedWord { word: placement.word, row, start: placement.start })
+    }
+  }
+
+  words
+}
+
+// Saved words are laid again by the usual rules, so nothing in storage can break a stall.
+pub fn game_of(words: [SavedWord], market: Market) -> Game {
+  var game = Game.new(market)
+  for laid in words { _ = game.lay(laid.word, laid.row, laid.start) }
+  game
 }
 
 // Each of the other browser's markets brings its words, and keeps the better stars.

@@ -1,44 +1,34 @@
-// What this browser remembers of each market.
-import json
+// Each market's words and best stars, as this tab has them. That's what is in storage, with
+// anything that the tab couldn't save laid over it.
 import storage
 import ../rules/days { days }
 import ../rules/game { Game }
 import ../rules/market { Market }
 import ../rules/outings { Outing }
-import ../rules/played { Progress, SavedMarket, SavedWord, key_of }
+import ../rules/played { Progress, SavedMarket, game_of, key_of, words_of }
 import ../rules/takings { Stars }
 import ../rules/unsaved { Unsaved }
-import ./writes { Write }
+import ./stored_progress
 
-const slot_key = "railway-market"
-
-live slot = storage.slot(slot_key, Progress {})
+// This is empty unless a save has failed.
 var unsaved = Unsaved()
 
-// After a failed save, the slot keeps the value that it couldn't save and stops hearing other tabs.
-// Until a save works, this has what's really in storage.
-var found_in_storage: Progress? = none
-live saved = @found_in_storage else @slot.value
-live other_tabs = storage.watch(slot_key, on.outside_change: read_again())
+// Nothing reads this, but a watch only runs while a live value holds it. After a failed save it's
+// the only way that this tab hears of another's.
+live watch_on_other_tabs = storage.watch(stored_progress.key, on.outside_change: catch_up())
 
-fn read_again() {
-  @slot.read_again()
-  @found_in_storage = if @slot.has_failed {
-    json.try_decode<Progress>(Storage.get(:local, slot_key) else "") else Progress {}
-  } else {
-    none
-  }
-
-  @unsaved.catch_up(@saved)
+fn catch_up() {
+  stored_progress.read_again()
+  @unsaved.catch_up(stored_progress.value)
 }
 
-// This includes what another tab has saved without this one hearing of it.
+// All the markets, including what another tab has saved without this one hearing of it.
 pub fn newest() -> Progress {
-  read_again()
-  @unsaved.joined_to(@saved)
+  catch_up()
+  @unsaved.joined_to(stored_progress.value)
 }
 
-fn played(outing: Outing) -> SavedMarket? { @unsaved.market(key_of(outing), @saved) }
+fn played(outing: Outing) -> SavedMarket? { @unsaved.market(key_of(outing), stored_progress.value) }
 
 pub fn best(outing: Outing) -> Stars { played(outing)?.best else 0 }
 
@@ -52,28 +42,13 @@ pub fn first_unfinished_day() -> Outing? {
   none
 }
 
-// Saved words are laid again by the usual rules, so nothing in storage can break a stall.
 pub fn saved_game(outing: Outing, market: Market) -> Game? {
-  found = try played(outing)
-  var game = Game.new(market)
-  for laid in found.words { _ = game.lay(laid.word, laid.row, laid.start) }
-  game
+  game_of(try played(outing)?.words, market)
 }
 
 pub fn resume(outing: Outing) -> Game {
   fresh = outing.new_game()
   saved_game(outing, fresh.market) else fresh
-}
-
-fn words_of(game: Game) -> List<SavedWord> {
-  var words = List<SavedWord>()
-  for row, laid in game.rows {
-    if laid is some(placement) {
-      words.push(SavedWord { word: placement.word, row, start: placement.start })
-    }
-  }
-
-  words
 }
 
 pub fn save_words(outing: Outing, game: Game) {
@@ -87,25 +62,17 @@ pub fn save_stars(outing: Outing, game: Game, stars: Stars) {
 }
 
 fn save(outing: Outing, game: Game, change: fn(edit SavedMarket)) {
-  read_again()
+  catch_up()
   var market = played(outing) else SavedMarket { words: words_of(game) }
   change(edit market)
-  @unsaved.put(key_of(outing), market, @saved)
+  @unsaved.put(key_of(outing), market, stored_progress.value)
   _ = save_what_is_owed()
 }
 
 // Tries to save all that this tab hasn't, and returns whether it all is now.
 pub fn save_what_is_owed() -> Bool {
   if @unsaved.is_empty() { return true }
-  @slot.set(newest())
-  if not @slot.has_failed { @unsaved = Unsaved() }
-  read_again()
-  not @slot.has_failed
-}
-
-pub fn writes_to_take_in(other: Progress) -> List<Write> {
-  var joined = newest()
-  joined.take_in(other)
-  if joined == @saved { return [] }
-  writes.replacing(slot_key, json.encode(joined), @slot.is_unreadable)
+  if not stored_progress.save(newest()) { return false }
+  @unsaved = Unsaved()
+  true
 }

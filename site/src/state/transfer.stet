@@ -1,15 +1,16 @@
 // Taking progress to another browser, in a file.
 import widgets/toasts
 import ../rules/backup { Backup, Refusal }
-import ./prizes
 import ./progress
+import ./stored_progress
+import ./stored_tries
 import ./travel
 import ./writes
 
 pub fn save() {
   claim never uses Storage.set
 
-  text = Backup.of(progress.newest(), prizes.newest()).text()
+  text = Backup.of(progress.newest(), stored_tries.newest()).text()
   Files.download(Files.from_bytes(backup.file_name(travel.today()), "application/json", text))
 }
 
@@ -27,9 +28,12 @@ fn keep(loaded: Backup) -> Bool {
   // Unsaved moves go first, so that the file's words replace them as they do any others.
   if not progress.save_what_is_owed() { return false }
 
+  var tries = stored_tries.newest(), markets = progress.newest()
+  tries.take_in(loaded.prizes)
+  markets.take_in(loaded.progress)
+
   // The tries go first, so that a file's answers never get here without the tries that found them.
-  tries = prizes.writes_to_take_in(loaded.prizes)
-  writes.make_all(tries + progress.writes_to_take_in(loaded.progress))
+  writes.make_all(stored_tries.writes_for(tries) + stored_progress.writes_for(markets))
 }
 
 fn refuse(refusal: Refusal) { toasts.show(refusal.reason, kind: :warning, duration: 10s) }

@@ -1,16 +1,35 @@
-// Saving several of the slots' keys, all or none. A slot would go on showing a value that it
-// couldn't save, so these go straight to storage, where the slots hear of them.
+// Saving under the slots' keys, for changes that mustn't happen unless they're saved. A slot would
+// go on showing a value that it couldn't save, so these go straight to storage, where the slots
+// hear of them.
+import json { Json }
 
 pub data Write { key: Text, text: Text }
 
-// What can't be read is put aside first, as a slot would do.
-pub fn replacing(key: Str, text: Str, is_unreadable: Bool) -> List<Write> {
-  write = Write { key, text }
-  if is_unreadable and Storage.get(:local, key) is some(unread) {
-    [Write { key: "{key}.unread", text: unread }, write]
+// Text that can't be read is copied aside before it's written over, as a slot would do.
+fn putting_aside(key: Str, is_unreadable: Bool) -> List<Write> {
+  if is_unreadable and Storage.get(:local, key) is some(text) {
+    [Write { key: "{key}.unread", text }]
   } else {
-    [write]
+    []
   }
+}
+
+// The writes that change what's stored to what's wanted. The copy that's put aside is one of them,
+// so `make_all` refuses the change if there's no room for that.
+pub fn changing<T: Json + Equal>(
+  key: Str,
+  stored: T,
+  wanted: T,
+  is_unreadable: Bool,
+) -> List<Write> {
+  if wanted == stored { return [] }
+  putting_aside(key, is_unreadable) + [Write { key, text: json.encode(wanted) }]
+}
+
+// Saves one value, even if there's no room to put a copy aside, and returns whether it was saved.
+pub fn overwrite<T: Json>(key: Str, wanted: T, is_unreadable: Bool) -> Bool {
+  _ = make_all(putting_aside(key, is_unreadable))
+  Storage.set(:local, key, json.encode(wanted))
 }
 
 // Returns false if the browser refuses one, and then puts back what the earlier ones replaced. That
