@@ -17,8 +17,8 @@ import ./state/commands { Action, commands }
 import ./state/copier { BrowserCopier, Copier }
 import ./state/dragging
 import ./state/play
-import ./state/prizes
 import ./state/progress
+import ./state/revealed
 import ./state/service
 import ./state/sound
 import ./state/speaker { BrowserSpeaker, Speaker }
@@ -75,8 +75,8 @@ view Page() {
         style.--held-height={dragging.dock_height}
         aria-label="Your words"
       >
-        if prizes.card is some(card) {
-          <Tries card={card}/>
+        if revealed.open_tries is some(shown) {
+          <Tries shown={shown}/>
         } else {
           <p class="caption">"Drag a word onto a stall, then slide it."</p>
         }

@@ -5,10 +5,10 @@ import widgets/dialog
 import ../rules/days { days }
 import ../rules/outings { Outing }
 import ../state/play
-import ../state/prizes
 import ../state/progress
+import ../state/revealed
 import ../state/travel
-import ./prize_calendar { Mark, PrizeCalendar }
+import ./prize_calendar { Mark, PrizeCalendar, standing }
 import ./stars { StarRow }
 import ./transfer { Transfer }
 
@@ -57,7 +57,7 @@ view PrizeFairs(today: time.Date, on.open) {
   <div class="prize-fairs">
     <div class="tickets">
       <Ticket outing={:prize(number)} caption="Today's prize fair" on.click={on.open()}>
-        <Mark number={number}/>{prizes.standing(number)}
+        <Mark number={number}/>{standing(number)}
       </Ticket>
       <Surprise
         caption="Surprise prize fair"
@@ -67,7 +67,7 @@ view PrizeFairs(today: time.Date, on.open) {
         }
       />
       <p class="streak">
-        <strong>"Streak: {prizes.streak(today)}"</strong>
+        <strong>"Streak: {revealed.streak(today)}"</strong>
         <small>"Dates in a row with a rosette that was won by the end of that day."</small>
       </p>
     </div>
@@ -85,12 +85,12 @@ view Surprise(caption: Str, ...button) {
 
 view Ticket(outing: Outing, caption: Str, children: view(), ...a) {
   best = progress.best(outing)
-  standing = if outing is :prize(number) { ", {prizes.standing(number)}" } else { "" }
+  result = if outing is :prize(number) { ", {standing(number)}" } else { "" }
 
   <a
     class="ticket"
     href={outing.href()}
-    aria-label="{caption}: {outing.title()}{standing}, {best} of 3 stars"
+    aria-label="{caption}: {outing.title()}{result}, {best} of 3 stars"
     aria-current={if outing == play.outing { "page" } else { none }}
     ...
   >

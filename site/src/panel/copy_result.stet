@@ -5,16 +5,14 @@ import widgets/toasts
 import ../rules/report
 import ../rules/tries { Card }
 import ../state/copier { Copier }
-import ../state/play
 import ../state/travel
 
-pub view CopyResult(card: Card) {
+pub view CopyResult(number: Int, card: Card) {
   var refused: Text? = none
 
   action copy_result() {
     skip if running
 
-    :prize(number) = play.outing else return
     lines = report.lines(number, card, travel.full_address(:prize(number))) else return
     text = lines.join("\n")
     if await Copier.write(text) is :copied {

@@ -4,7 +4,7 @@ import time
 import ../rules/outings { Outing, date_name, month_name, number_of }
 import ../rules/tries { Award }
 import ../state/play
-import ../state/prizes
+import ../state/revealed
 import ./rosette { Rosette }
 
 const weekdays: List<Text> = ["Mon", "Tue", "Wed", "Thu", "Fri", "Sat", "Sun"]
@@ -49,7 +49,7 @@ pub view PrizeCalendar(today: time.Date, on.open) {
 
 view DateSquare(date: time.Date, today: time.Date, on.click) {
   number = number_of(date)
-  label = "{date_name(date)}: {prizes.standing(number)}"
+  label = "{date_name(date)}: {standing(number)}"
 
   if date <= today {
     <a
@@ -59,7 +59,7 @@ view DateSquare(date: time.Date, today: time.Date, on.click) {
       href={Outing.prize(number).href()}
       aria-label={label}
       aria-current={if play.outing == :prize(number) { "page" } else { none }}
-      title={prizes.standing(number)}
+      title={standing(number)}
       on.click={on.click()}
     >
       "{date.day}"<Mark number={number}/>
@@ -77,11 +77,17 @@ view DateSquare(date: time.Date, today: time.Date, on.click) {
   }
 }
 
+// A prize fair's result in words, or how far it has got.
+pub fn standing(number: Int) -> Text {
+  revealed.award_at(number)?.title
+    else if revealed.is_begun(number) { "Begun" } else { "Not begun" }
+}
+
 // A prize fair's rosette, or a sign that it's been begun.
 pub view Mark(number: Int) {
-  if prizes.award_at(number) is some(award) {
+  if revealed.award_at(number) is some(award) {
     <Rosette award={award}/>
-  } else if prizes.is_begun(number) {
+  } else if revealed.is_begun(number) {
     <span class="begun"><Icon name={icons.hourglass}/></span>
   }
 }

@@ -1,8 +1,9 @@
 // A prize fair's three tries: how the used ones went, how many are left, and the result.
 import icons { Icon }
-import ../rules/tries { Card, Terms, Try, try_count }
+import ../rules/tries { Terms, Try, try_count }
 import ../state/play
 import ../state/prizes
+import ../state/revealed { RevealedTries }
 import ../state/service
 import ./copy_result { CopyResult }
 import ./rosette { Rosette }
@@ -13,17 +14,15 @@ table explanation(terms: Terms) -> Str {
   :free              => "You've tried this, so a run is free."
 }
 
-pub view Tries(card: Card) {
-  :prize(number) = play.outing else return
-  known = prizes.shown_card(number)
-  award = known.award()
+pub view Tries(shown: RevealedTries) {
+  award = shown.card.award()
 
   <div class="tries">
     <ol aria-label="Your tries">
       for i in 0..try_count {
-        if known.tries.get(i) is some(used) {
+        if shown.card.tries.get(i) is some(used) {
           <UsedTry used={used}/>
-        } else if i < card.tries.size {
+        } else if i < try_count - shown.tries_left {
           <li class="used">"Under way"</li>
         } else {
           <li class="unused">"Try {i + 1}"</li>
@@ -37,13 +36,15 @@ pub view Tries(card: Card) {
           <strong class="award">{won.title}</strong>
           <span class="terms">"Runs and hints are free"</span>
         } else {
-          <strong class="left">"{card.tries_left().with_noun("try", "tries")} left"</strong>
+          <strong class="left">"{shown.tries_left.with_noun("try", "tries")} left"</strong>
           if not service.is_running {
             <span class="terms">{explanation(prizes.terms(play.game))}</span>
           }
         }
       </p>
-      if award is not none { <CopyResult key={play.outing.title()} card={card}/> }
+      if award is not none {
+        <CopyResult key={shown.number} number={shown.number} card={shown.card}/>
+      }
     </div>
   </div>
 }

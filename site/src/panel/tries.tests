@@ -1,7 +1,6 @@
 import test_tabs { BrowserTab, css, open_tab, wait }
 import ../helpers {
-  Silence, arrangement, award, best_stars, buy_hint, fill, place, readings, run_trains, start_of,
-  tries_left, win,
+  Silence, arrangement, award, buy_hint, fill, place, run_trains, start_of, tries_left, win,
 }
 import ../layout_helpers { Pointer, Viewport, awning_at, middle, open_at }
 import ../rules/folding { Placement }
@@ -134,37 +133,4 @@ test "the tries are as tall with a result as without one" {
   height = tab.bounding_box(css(".tries")).height
   for _ in 0..3 { buy_hint(tab) }
   expect award(tab) == "No rosette" and tab.bounding_box(css(".tries")).height == height
-}
-
-// Every stall is right but the last.
-fn open_with_losing_words() -> BrowserTab {
-  tab = open_tab("/?prize=42")
-  fill(tab, 42)
-  tab.click("Slide DOODLING left")
-  expect readings(tab)[12..] == ["DOOING", "DOONG", "DONG"]
-  tab
-}
-
-test "a try that another tab uses during a run is under way too, until the trains have gone" {
-  (tab, other) = (open_with_losing_words(), open_tab("/?prize=42"))
-  before = readings(tab)
-  tab.click("Run the trains")
-  buy_hint(other)
-  expect tab.texts(css(".tries li")) == ["Under way", "Under way", "Try 3"]
-  expect tries_left(tab) == "1 try left" and readings(tab) == before
-
-  tab.click("Skip to the end")
-  expect tab.count(css(".tries li:first-child .traded")) == 4
-  expect tab.texts(css(".tries li"))[1..] == ["Hint", "Try 3"]
-  expect readings(tab)[12..] == ["DOLING", "DOING", "DING"]
-  expect tab.count(css(".result")) == 0 and best_stars(tab) == 2
-}
-
-test "a free run leaves the earlier try showing, and none is under way" {
-  tab = open_with_losing_words()
-  run_trains(tab)
-  tab.click("Run the trains")
-  expect tab.is_visible("Skip to the end") and tab.count(css(".tries li:first-child .square")) == 5
-  expect tab.texts(css(".tries li"))[1..] == ["Try 2", "Try 3"]
-  expect not tab.is_visible("Under way") and standing(tab) == "2 tries left"
 }

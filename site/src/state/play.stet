@@ -113,14 +113,10 @@ pub action ask_for_hint() {
   skip if running
 
   if service.is_running { return }
-  if prizes.card is some(card) and card.award() is none {
+  if prizes.tries_for_hint() is some(tries_left) {
     dragging.cancel()
     is_agreed = await dialog.confirm(
-      if card.tries_left() == 1 {
-        "Use your last try for a hint?"
-      } else {
-        "Use a try for a hint?"
-      },
+      if tries_left == 1 { "Use your last try for a hint?" } else { "Use a try for a hint?" },
       detail: "A hint uses a try, even if it only says that every stall is ready.",
       accept: "Use a try",
       decline: "No hint",

@@ -1,52 +1,31 @@
-// Paying for runs and hints at a prize fair, and what's shown of its tries.
-import time
+// Paying for runs and hints at a prize fair.
 import widgets/toasts
 import ../rules/game { Game }
 import ../rules/prize_record { Record }
-import ../rules/tries { Award, Card, Terms }
+import ../rules/tries { Card, Terms }
 import ./play
-import ./progress
-import ./service
 import ./stored_tries
 import ./travel
 
-// This is none unless a prize fair is open.
-pub live card: Card? = if play.outing is :prize(number) {
+// This is none unless a prize fair is open. It's private since it has the result of a run that's
+// still under way.
+live stored_card: Card? = if play.outing is :prize(number) {
   stored_tries.record.card(number)
 } else {
   none
 }
 
-// A run counts at once, but how it went is left for the trains to show. Until they've gone, its
-// result and the streak are shown from this.
-var before_run = Record()
+pub fn terms(game: Game) -> Terms { @stored_card?.terms(game) else :free }
 
-pub fn shown_card(number: Int) -> Card {
-  is_under_way = service.is_running and play.outing == :prize(number)
-  if is_under_way { @before_run.card(number) } else { stored_tries.record.card(number) }
+// The tries that are left to pay for a hint with, or none if a hint is free.
+pub fn tries_for_hint() -> Int? {
+  card = try @stored_card
+  if card.award() is none { card.tries_left() } else { none }
 }
-
-pub fn award_at(number: Int) -> Award? { shown_card(number).award() }
-
-pub fn is_begun(number: Int) -> Bool {
-  not stored_tries.record.card(number).tries.is_empty() or progress.has_been_played(:prize(number))
-}
-
-pub fn standing(number: Int) -> Text {
-  award_at(number)?.title else if is_begun(number) { "Begun" } else { "Not begun" }
-}
-
-pub fn streak(today: time.Date) -> Int {
-  is_under_way = service.is_running and play.outing is :prize(_)
-  if is_under_way { @before_run.streak(today) } else { stored_tries.record.streak(today) }
-}
-
-pub fn terms(game: Game) -> Terms { @card?.terms(game) else :free }
 
 // Uses a try if this run takes one, and returns whether the trains may start.
 pub fn pay_for_run(game: Game) -> Bool {
   :prize(number) = play.outing else return true
-  @before_run = stored_tries.record
   if terms(game) != :one_try { return terms(game) == :free }
   today = travel.today()
   take_try(it => it.count_run(number, game, today))

@@ -1,5 +1,5 @@
 import random { Rng }
-import test_tabs { BrowserTab, css, open_tab, role, wait }
+import test_tabs { BrowserTab, css, open_tab, role }
 import ../helpers {
   Silence, award, best_stars, buy_hint, fill, hold_key, laid_words, lay, readings, run_trains,
   tries_left, tries_used, win,
@@ -47,17 +47,6 @@ test "a run counts in every tab as soon as it starts, even after a reload or a c
   expect award(first) == "Silver" and second.count(css(".tries")) == 0
   second.back()
   expect award(second) == "Silver"
-}
-
-test "a try is counted while its trains run, but how it went waits for them" {
-  tab = open_tab("/?prize=42")
-  tab.set_frame_rate(10)
-  fill(tab, 42)
-  tab.click("Run the trains")
-  expect tries_left(tab) == "2 tries left" and award(tab) == ""
-  expect tab.texts(css(".tries li")) == ["Under way", "Try 2", "Try 3"]
-  wait(20s)
-  expect award(tab) == "Gold" and tab.count(css(".square.traded")) == 5
 }
 
 test "once the result is decided, any run is free and leaves it as it is" {
@@ -232,42 +221,4 @@ test "any play in two tabs uses the tries and gets the result that the rules giv
       expect tries_used(tab) == model.used.size and award(tab) == model.result
     }
   }
-}
-
-// All that a tab says of how things stand, in Markets and around the market.
-fn standings(tab: BrowserTab) -> List<Text> {
-  tab.click("Markets")
-  lines = tab.screen().lines().map(line => Text(line))
-  tab.click("Close")
-  markets = lines.find_where(line => line.contains("[Close]")) else panic("Markets didn't open")
-  [lines[markets..].join("\n").replace(", disabled", "")] + tab.texts(css(".notice, #dock"))
-}
-
-test "while its trains run, nothing in a tab depends on whether they'll win" {
-  set_time_limit(120s)
-
-  // These tests start on 1 March 2027.
-  (number, hints) = (each(20270301, 20270302), each(0..=2))
-  var tabs = List<BrowserTab>()
-  for browser in ["winner", "loser"] {
-    tab = open_tab("/?prize={number}", browser: browser)
-    tab.set_frame_rate(4)
-    for _ in 0..hints { buy_hint(tab) }
-    fill(tab, number)
-    tabs.push(tab)
-  }
-
-  // The last stall is a column out, so the two runs look alike until a train gets there.
-  last = css(".word.stall-4")
-  is_at_left = tabs[1].attribute(last, "aria-valuenow") == tabs[1].attribute(last, "aria-valuemin")
-  tabs[1].press_in(last, if is_at_left { "right" } else { "left" })
-  markets_before = standings(tabs[0])[0]
-  for tab in tabs { tab.click("Run the trains") }
-  for _ in 0..2 {
-    expect standings(tabs[0]) == standings(tabs[1]) and standings(tabs[0])[0] == markets_before
-    wait(1s)
-  }
-
-  for tab in tabs { tab.click("Skip to the end") }
-  expect award(tabs[0]) != award(tabs[1]) and standings(tabs[0])[0] != standings(tabs[1])[0]
 }

@@ -8,6 +8,7 @@ import ./dragging
 import ./play
 import ./prizes
 import ./progress
+import ./revealed
 import ./sound
 
 const units_a_second = 380.0
@@ -71,6 +72,7 @@ action run_trains() {
   skip if running
 
   dragging.cancel()
+  revealed.hold_back_result()
   if not prizes.pay_for_run(play.game) { return }
   play.tidy_up()
   for next in copy play.game.market.trains { await drive(next) }
