@@ -2,6 +2,7 @@
 import json { Json }
 import time
 import ./days { days }
+import ./fair_parts { stall_count }
 import ./played { Progress, SavedMarket, key_of }
 import ./prize_record { Record }
 
@@ -62,7 +63,7 @@ fn Backup.is_sound(self) -> Bool {
     and @progress.markets.all((key, _) => names_a_market(key))
     and @prizes.cards.all((number, card) => {
       @progress.markets.has(key_of(:prize(number))) and card.tries.all(used => {
-        used is not :run(run) or (run.rows.size == 5 and run.traded.size == 5)
+        used is not :run(run) or (run.rows.size == stall_count and run.traded.size == stall_count)
       })
     })
 }

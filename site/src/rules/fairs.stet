@@ -1,20 +1,18 @@
 // Fairs are markets that are made up from a number, so there's no end to them, and a friend who has
 // the number gets the same one.
 import random { Rng }
-import ./folding { Column, Crossing, Placement, Train, Word, column_count }
-import ./market { Market, Plan, Stall, can_last, is_sound }
+import ./fair_parts {
+  between, folds_neatly, is_red_herring, leftmost_rails, longest_word, rightmost_rails, stall_count,
+  winding_rails,
+}
+import ./folding { Crossing, Placement, Train, Word, column_count }
+import ./market { Market, Plan, Stall, can_last, is_sound, lasts_on }
 import ./track
 import ./words
 
 part proofs/fairs
 
-const stall_count = 5
 const spare_count = 2
-pub const longest_word = 8
-
-// The rails keep to these columns, which leaves room for a word on either side.
-const leftmost_rails = 3
-const rightmost_rails = 7
 
 // Each of these has enough everyday words that fairs don't keep repeating them.
 const timetables: List<List<Train>> = [
@@ -111,28 +109,6 @@ fn load_cart(
   loaded.sorted()
 }
 
-// Stet keeps `below`, `float` and `shuffle` the same from one release to the next, but doesn't
-// promise that of `Rng.between` or `Rng.chance`. So fairs use only those three.
-pub fn between(edit rng: Rng, low: Int, high: Int) -> Int { low + rng.below(high - low + 1) }
-
-pub fn winding_rails(edit rng: Rng) -> List<Column> {
-  claim result.size == stall_count
-  claim every column in result { leftmost_rails <= column <= rightmost_rails }
-  claim every row in 1..stall_count { (result[row] - result[row - 1]).abs() == 1 }
-
-  var column: Column = between(edit rng, leftmost_rails + 1, rightmost_rails - 1)
-  var step = if rng.float() < 0.5 { 1 } else { -1 }
-  var rails = List<Column>()
-  for _ in 0..stall_count {
-    rails.push(column)
-    if rng.float() < 0.35 { step = -step }
-    if not leftmost_rails <= column + step <= rightmost_rails { step = -step }
-    column += step
-  }
-
-  rails
-}
-
 fn whole_row(crossing: Crossing) -> Stall { Stall { first: 0, last: column_count - 1, crossing } }
 
 // What the day's last train leaves of a word.
@@ -140,12 +116,6 @@ fn ending(stall: Stall, placement: Placement, trains: [Train]) -> Text {
   require trains.size > 0
 
   stall.reading(placement, trains[trains.size - 1])
-}
-
-// It's more fun to find a word that keeps both of its ends.
-pub fn folds_neatly(stall: Stall, placement: Placement, train: Train) -> Bool {
-  fold = placement.fold(stall.crossing.span(train))
-  not fold.left.is_empty() and not fold.right.is_empty() and words.is_everyday(fold.reading())
 }
 
 fn is_neat(stall: Stall, placement: Placement, trains: [Train]) -> Bool {
@@ -190,25 +160,6 @@ fn trimmed(stall: Stall, answer: Placement, edit rng: Rng) -> Stall {
   most_from_right = min(room_on_right, stall.last - stall.crossing.rails - 2)
   from_right = between(edit rng, 0, min(most_from_right, spare_awnings - from_left))
   Stall { ..stall, first: from_left, last: stall.last - from_right }
-}
-
-fn fails_everywhere(word: Word, stall: Stall, trains: [Train]) -> Bool {
-  stall.placements(word).all(placement => not stall.survives_all(placement, trains))
-}
-
-fn tempts(stall: Stall, word: Word, train: Train) -> Bool {
-  stall.placements(word).any(placement => folds_neatly(stall, placement, train))
-}
-
-// A good spare gets past the first train, but can't last the day on any stall.
-pub fn is_red_herring(word: Word, stalls: [Stall], trains: [Train]) -> Bool {
-  require trains.size > 0
-  claim result
-    == (not can_last(word, stalls, trains)
-      and any stall in stalls { tempts(stall, word, trains[0]) })
-
-  stalls.all(stall => fails_everywhere(word, stall, trains))
-    and stalls.any(stall => tempts(stall, word, trains[0]))
 }
 
 fn find_spares(stalls: [Stall], trains: [Train], stock: [Word]) -> List<Word> {

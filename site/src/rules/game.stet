@@ -16,11 +16,11 @@ pub type Game { pub readonly market: Market, pub readonly rows: List<Placement?>
   // No word is on two stalls.
   claim every row, laid in @rows {
     every other_row, other in @rows {
-      if laid is some(placement) and row != other_row { not is_word(other, placement.word) }
+      if laid is some(placement) and row != other_row { not has_word(other, placement.word) }
     }
   }
 
-fn is_word(laid: Placement?, word: Str) -> Bool {
+fn has_word(laid: Placement?, word: Str) -> Bool {
   laid is some(placement) and placement.word == word
 }
 
@@ -33,9 +33,9 @@ pub fn Game.new(take market: Market) -> Game {
 
 pub fn Game.row_of(self, word: Str) -> Int? {
   claim if result is some(row) { 0 <= row < @rows.size }
-  claim every row, laid in @rows { is_word(laid, word) == (result == row) }
+  claim every row, laid in @rows { has_word(laid, word) == (result == row) }
 
-  @rows.find_where(laid => is_word(laid, word))
+  @rows.find_where(laid => has_word(laid, word))
 }
 
 pub fn Game.is_empty(self) -> Bool { @rows.all(laid => laid is none) }
@@ -54,7 +54,7 @@ pub spec fn Game.has_laid(self, before: Game, word: Str, row: Int, start: Int) -
     and before.has_room(word, row)
     and @rows[row] == @market.stalls[row].nearest(word, start)
     and every other, laid in before.rows {
-      other == row or @rows[other] == if is_word(laid, word) { none } else { laid }
+      other == row or @rows[other] == if has_word(laid, word) { none } else { laid }
     }
 }
 
@@ -73,10 +73,10 @@ pub fn Game.lay(edit self, word: Str, row: Int, start: Int) -> Bool {
 }
 
 pub fn Game.take_back(edit self, word: Str) {
-  claim @rows == (old @rows).map(laid => if is_word(laid, word) { none } else { laid })
+  claim @rows == (old @rows).map(laid => if has_word(laid, word) { none } else { laid })
   claim identical(@market, old @market)
 
-  @rows = @rows.map(laid => if is_word(laid, word) { none } else { laid })
+  @rows = @rows.map(laid => if has_word(laid, word) { none } else { laid })
 }
 
 // The start that puts a word's middle letter over the rails, or the later of its middle two.
@@ -97,7 +97,7 @@ pub fn Game.lay_centered(edit self, word: Str, row: Int) -> Bool {
 
   if @row_of(word) == row { return true }
   stall = @market.stalls.get(row) else return false
-  @lay(word, row, stall.crossing.rails - word.size / 2)
+  @lay(word, row, stall.centered_start(word))
 }
 
 pub fn Game.slide(edit self, word: Str, step: Step) {

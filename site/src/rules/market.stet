@@ -37,6 +37,10 @@ pub fn Stall.nearest(self, word: Word, wanted: Int) -> Placement? {
   Placement { word, start: wanted.clamp(lowest, highest) }
 }
 
+// Where a click aims a word, which is with its middle over the rails. It also decides which answers
+// are too easy for a prize fair, so a change to it would change those puzzles.
+pub fn Stall.centered_start(self, word: Str) -> Int { @crossing.rails - word.size / 2 }
+
 // Every way to lay a word here, from left to right.
 pub fn Stall.placements(self, word: Word) -> List<Placement> {
   claim every placement: Placement {
@@ -71,6 +75,11 @@ pub fn Stall.survives(self, placement: Placement, train: Train) -> Bool {
 
 pub fn Stall.survives_all(self, placement: Placement, trains: [Train]) -> Bool {
   trains.all(train => @survives(placement, train))
+}
+
+// Whether there's some way to lay a word on this stall so that it trades all day.
+pub fn lasts_on(stall: Stall, word: Word, trains: [Train]) -> Bool {
+  stall.placements(word).any(placement => stall.survives_all(placement, trains))
 }
 
 // Whether there's some way to lay a word on one of these stalls so that it trades all day.

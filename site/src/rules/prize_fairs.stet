@@ -1,10 +1,10 @@
 // Prize fairs are made up from a number, as fairs are. Few layouts have just one solution, so the
 // search goes on drawing new ones until `PrizeMarket.checked` takes one.
 import random { Rng }
-import ./fairs { between, longest_word }
+import ./fair_parts { between, folds_neatly, is_red_herring, longest_word, winding_rails }
 import ./folding { Crossing, Placement, Train, Word, column_count }
-import ./market { Market, Plan, Stall }
-import ./prize_market { PrizeMarket, is_everyday, is_giveaway, is_prizeworthy, lasts_on }
+import ./market { Market, Plan, Stall, lasts_on }
+import ./prize_market { PrizeMarket, has_everyday_folds, is_giveaway, is_prizeworthy }
 import ./track
 import ./words
 
@@ -55,7 +55,7 @@ fn draw(trains: List<Train>, edit rng: Rng) -> PrizeMarket? {
   require trains.size > 0
 
   var stalls = List<Stall>()
-  for crossing in track.crossings(fairs.winding_rails(edit rng)) {
+  for crossing in track.crossings(winding_rails(edit rng)) {
     stall = narrow_stall(crossing, edit rng)
     if stalls.any(other => are_alike(stall, other)) { return none }
     stalls.push(stall)
@@ -66,7 +66,7 @@ fn draw(trains: List<Train>, edit rng: Rng) -> PrizeMarket? {
   var cart = answers.map(answer => answer.word)
   for word in stock {
     if cart.size == prize_market.cart_size { break }
-    if fairs.is_red_herring(word, stalls, trains) { cart.push(word) }
+    if is_red_herring(word, stalls, trains) { cart.push(word) }
   }
 
   PrizeMarket.checked(try Market.checked(Plan { stalls, trains, cart: cart.sorted(), answers }))
@@ -122,7 +122,7 @@ fn good_fold(stall: Stall, word: Word, trains: [Train]) -> Placement? {
   require trains.size > 0
 
   stall.placements(word).first_where(placement => {
-    fairs.folds_neatly(stall, placement, trains[0]) and is_everyday(stall, placement, trains)
+    folds_neatly(stall, placement, trains[0]) and has_everyday_folds(stall, placement, trains)
   })
 }
 

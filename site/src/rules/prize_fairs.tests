@@ -1,4 +1,5 @@
 import time
+import ./fairs
 import ./game { Game }
 import ./helpers { digest, plain_reading }
 

@@ -1,7 +1,8 @@
 // What makes a market hard enough for a prize fair.
+import ./fair_parts { stall_count }
 import ./finishes { is_finish }
 import ./folding { Placement, Train, Word }
-import ./market { Market, Stall }
+import ./market { Market, Stall, lasts_on }
 import ./words
 
 pub const cart_size = 9
@@ -71,7 +72,7 @@ pub fn PrizeMarket.checked(take market: Market) -> PrizeMarket? {
 }
 
 fn has_right_size(market: Market) -> Bool {
-  market.stalls.size == 5
+  market.stalls.size == stall_count
     and market.trains.size >= 2
     and market.cart.size == cart_size
     and every i, word in market.cart { not market.cart[..i].has(word) }
@@ -82,7 +83,7 @@ fn is_fair_to_the_player(market: Market) -> Bool {
   claim result == (has_one_solution(market) and needs_no_rare_fold(market))
 
   for row, stall in market.stalls {
-    if not is_everyday(stall, market.answers[row], market.trains) { return false }
+    if not has_everyday_folds(stall, market.answers[row], market.trains) { return false }
   }
 
   finishes.all(market).all(finish => uses_answers(market, finish))
@@ -127,16 +128,12 @@ fn lasts_elsewhere(market: Market, row: Int) -> Bool {
   false
 }
 
-pub fn lasts_on(stall: Stall, word: Word, trains: [Train]) -> Bool {
-  stall.placements(word).any(placement => stall.survives_all(placement, trains))
-}
-
-pub fn is_everyday(stall: Stall, placement: Placement, trains: [Train]) -> Bool {
+pub fn has_everyday_folds(stall: Stall, placement: Placement, trains: [Train]) -> Bool {
   trains.all(train => words.is_everyday(stall.reading(placement, train)))
 }
 
-// Whether a word is right where a click drops it, which is with its middle over the rails.
+// Whether a word is right where a click drops it.
 pub fn is_giveaway(stall: Stall, word: Word, trains: [Train]) -> Bool {
-  stall.nearest(word, stall.crossing.rails - word.size / 2) is some(dropped)
+  stall.nearest(word, stall.centered_start(word)) is some(dropped)
     and stall.survives_all(dropped, trains)
 }

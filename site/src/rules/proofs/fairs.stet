@@ -64,7 +64,7 @@ fn is_fair_stall(stall: Stall) -> Bool {
 fn is_sure_spare(word: Word, stall: Stall, trains: [Train]) -> Bool {
   trains.size > 0
     and is_red_herring(word, [stall], trains)
-    and possible_crossings.all(other => fails_everywhere(word, whole_row(other), trains))
+    and possible_crossings.all(other => not lasts_on(whole_row(other), word, trains))
 }
 
 fn sure_spares(stall: Stall, trains: [Train]) -> List<Word> {
@@ -204,14 +204,14 @@ proof fn a_sure_spare_is_a_red_herring(word: Word, stalls: [Stall], trains: [Tra
   require is_sure_spare(word, stalls[0], trains)
   claim is_red_herring(word, stalls, trains)
 
-  prove every stall in stalls { fails_everywhere(word, stall, trains) } by {
+  prove every stall in stalls { not lasts_on(stall, word, trains) } by {
     trimming_helps_no_word(word, stall, trains)
   }
 }
 
 proof fn trimming_helps_no_word(word: Word, stall: Stall, trains: [Train]) {
-  require fails_everywhere(word, whole_row(stall.crossing), trains)
-  claim fails_everywhere(word, stall, trains)
+  require not lasts_on(whole_row(stall.crossing), word, trains)
+  claim not lasts_on(stall, word, trains)
 }
 
 // The top stall's sure spares can't last, so no stall has taken them for its answer.
