@@ -1,5 +1,14 @@
 @import "stet/look";
 
+/* The page has three layouts. Each view's own sheet says how it looks in them, and since a media
+   query can't be given a name, they all have to spell these out alike.
+
+   Wide      (width >= 900px)
+   Upright   (width < 900px) and ((height >= 600px) or (orientation: portrait))
+   Sideways  (width < 900px) and (height < 600px) and (orientation: landscape)
+
+   A plain (width < 900px) is for a phone that's held either way. */
+
 @palette { color: #b5342a; gray: warm }
 
 :root {
@@ -18,18 +27,6 @@
 
 body { background: var(--green); }
 
-/* On a phone, this keeps a stall that gets the focus from hiding behind the cart. */
-html { scroll-padding-bottom: 240px; }
-
-@media (width < 900px) {
-  html:has(.tries) { scroll-padding-bottom: 420px; }
-}
-
-/* Held sideways, it has the cart beside the market, and only a stall's readings need the room. */
-@media (width < 900px) and (height < 600px) and (orientation: landscape) {
-  html, html:has(.tries) { scroll-padding-bottom: 60px; }
-}
-
 .train-milk { --train: #2a72b8; }
 .train-local { --train: #2b7f49; }
 .train-timber { --train: #bd5a14; }
@@ -45,7 +42,7 @@ html { scroll-padding-bottom: 240px; }
   button:disabled { color: GrayText !important; opacity: 1; }
 }
 
-/* On a phone, the cart takes the corner that toasts would use. */
+/* On a phone, the dock takes the corner that toasts would use. */
 @media (width < 900px) {
   .toasts { --toasts-inset: 8px 8px auto auto; }
 }

@@ -71,30 +71,13 @@ main {
   box-shadow: 0 10px 30px #0006;
 }
 
-.dock {
-  grid-area: dock;
-  display: grid;
-  align-content: start;
-  gap: 14px;
-  box-sizing: border-box;
-  padding: 18px;
-  border-radius: 12px;
-  background: var(--paper);
-  color: var(--ink);
-}
-
-.dock:has(:global(.tries)) { gap: 10px; }
-.dock.held { height: calc(var(--held-height) * 1px); overflow: clip; }
-
-.caption { margin: 0; color: var(--faint-ink); font-size: 0.9rem; }
-
 @media (width < 900px) {
   .masthead { height: 48px; padding: 0 6px 0 12px; gap: 0; }
   h1 { font-size: 1.1rem; }
   .masthead button { padding: 0 10px; }
   .masthead button span { position: absolute; clip-path: inset(50%); width: 1px; overflow: hidden; }
 
-  .notice { gap: 2px; padding: 0 12px 10px; font-size: 0.85rem; }
+  .notice { font-size: 0.85rem; }
   .notice h2 { font-size: 1.15rem; }
   .notice .label { font-size: 0.72rem; }
 
@@ -107,52 +90,21 @@ main {
   }
 
   .scene { --u: calc(100cqw / 700); flex-direction: column-reverse; border-radius: 0; }
-
-  .caption { font-size: 0.78rem; text-align: center; }
-
-  /* These make way, so that more of the market shows. */
-  .running :global(.cart), .dock:has(:global(.result), :global(.hint)) .caption { display: none; }
-
-  .dock {
-    position: sticky;
-    bottom: 0;
-    align-content: end;
-    gap: 10px;
-    padding: 12px 10px;
-    border-radius: 14px 14px 0 0;
-    box-shadow: 0 -4px 14px #0004;
-  }
 }
 
-/* A phone that's held sideways has no room for the dock below the market, so it goes beside it. */
+/* Upright. */
+@media (width < 900px) and ((height >= 600px) or (orientation: portrait)) {
+  .notice { gap: 2px; padding: 0 12px 10px; }
+}
+
+/* Sideways, the page leaves room on its left for the dock. */
 @media (width < 900px) and (height < 600px) and (orientation: landscape) {
   .page { --dock-width: min(320px, 48vw); padding-left: var(--dock-width); }
-  .notice { display: flex; flex-wrap: wrap; align-items: center; gap: 0 12px; padding-bottom: 6px; }
+  .notice { display: flex; flex-wrap: wrap; align-items: center; gap: 0 12px; padding: 0 12px 6px; }
   .notice > :last-child { width: 100%; }
-
-  .dock {
-    position: fixed;
-    inset: 0 auto 0 0;
-    width: var(--dock-width);
-    align-content: start;
-    scroll-padding: 8px;
-    border-radius: 0;
-    box-shadow: none;
-  }
-
-  .dock, .dock.held, .dock:has(:global(.tries)) { gap: 8px; padding: 8px; overflow: auto; }
-  .dock :global(.buttons) { flex-wrap: wrap; }
-  .dock :global(.buttons > button) { gap: 4px; padding-inline: 6px; }
-  .dock :global(.buttons > .main) { flex: 1 0 auto; }
-
-  /* Nothing has to make way here, and a result goes below the buttons. */
-  .dock.running :global(.cart) { display: flex; }
-  .dock:has(:global(.result), :global(.hint)) .caption { display: block; }
-  .dock :global(.status-area), .dock :global(.result) { order: 0; }
 }
 
 @media (forced-colors: active) {
   /* The look gives a pressed button its own colors back, and these would be pale on white. */
   .masthead button[aria-pressed="true"] { background: Highlight; color: HighlightText; }
-  .dock { outline: 1px solid; }
 }

@@ -3,13 +3,10 @@ import widgets/dialog
 import widgets/shortcuts
 import widgets/toasts
 import ./panel/calendar { Calendar }
-import ./panel/cart { Cart }
-import ./panel/controls { Controls }
+import ./panel/dock { Dock }
 import ./panel/help { Help }
 import ./panel/loose_word { LooseWord }
-import ./panel/outcome { Outcome }
 import ./panel/stars { StarRow }
-import ./panel/tries { Tries }
 import ./scene/board { Board }
 import ./scene/geometry
 import ./scene/timetable { Timetable }
@@ -18,7 +15,6 @@ import ./state/copier { BrowserCopier, Copier }
 import ./state/dragging
 import ./state/play
 import ./state/progress
-import ./state/revealed
 import ./state/service
 import ./state/sound
 import ./state/speaker { BrowserSpeaker, Speaker }
@@ -67,23 +63,7 @@ view Page() {
           <Timetable/>
         </div>
       </div>
-      <section
-        id="dock"
-        class="dock"
-        class.running={service.is_running}
-        class.held={dragging.dock_height is not none}
-        style.--held-height={dragging.dock_height}
-        aria-label="Your words"
-      >
-        if revealed.open_tries is some(shown) {
-          <Tries shown={shown}/>
-        } else {
-          <p class="caption">"Drag a word onto a stall, then slide it."</p>
-        }
-        <Cart/>
-        <Controls/>
-        <Outcome/>
-      </section>
+      <Dock/>
     </main>
     <LooseWord/>
     <toasts.ToastList/>

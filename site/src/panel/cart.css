@@ -45,6 +45,11 @@
   .tag { padding: 8px 6px 11px; font-size: 0.8rem; letter-spacing: 0.02em; }
 }
 
+/* Upright, it makes way while the trains run, so that more of the market shows. */
+@media (width < 900px) and ((height >= 600px) or (orientation: portrait)) {
+  .idle { display: none; }
+}
+
 /* Borders stand in for the stripes and the shadows, and a word is the same size laid or not. */
 @media (forced-colors: active) {
   .cart .tag { padding-bottom: 4px; border: 1px solid; border-bottom-width: 6px; }

@@ -4,7 +4,12 @@ import ../state/play
 import ../state/service
 
 pub view Cart() {
-  <ul class="cart" class.crowded={play.outing is :prize(_)} aria-label="The word cart">
+  <ul
+    class="cart"
+    class.crowded={play.outing is :prize(_)}
+    class.idle={service.is_running}
+    aria-label="The word cart"
+  >
     for word in play.game.market.cart {
       name = word.upper_ascii()
       is_laid = play.game.row_of(word) is not none

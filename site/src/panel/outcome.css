@@ -20,13 +20,16 @@
 .hint { display: flex; align-items: center; gap: 8px; margin: 0; }
 .hint :global(svg) { flex: none; color: var(--brass-dark); }
 
-/* The dock grows upward on a phone, so this goes on top and leaves the buttons where they were. */
 @media (width < 900px) {
-  .status-area, .result { order: -1; }
   .result { gap: 0 10px; padding: 6px 10px; font-size: 0.85rem; }
   .result > :global(.stars) { font-size: 1.15rem; }
   .result strong { font-size: 0.95rem; }
   .won p { grid-column: 1; }
   .result .primary { grid-column: 2; min-height: 38px; margin-top: 2px; }
   .hint { font-size: 0.85rem; }
+}
+
+/* Upright, the dock grows upward, so this goes on top and leaves the buttons where they were. */
+@media (width < 900px) and ((height >= 600px) or (orientation: portrait)) {
+  .status-area, .result { order: -1; }
 }

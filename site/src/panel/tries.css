@@ -45,7 +45,7 @@ p { display: grid; margin: 0; }
 strong { font: 700 1rem / 1.25 var(--font-heading); }
 .terms { color: var(--faint-ink); font: 400 0.85rem / 1.3 var(--font-sans); }
 
-/* Beside the market, a result and what's said under it take three lines. */
+/* In the wide layout, a result and what's said under it take three lines. */
 @media (width >= 900px) {
   .standing { min-height: 56px; }
 }

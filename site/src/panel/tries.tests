@@ -72,7 +72,7 @@ test "a prize fair can be won by dragging, by clicks or by keys, on a laptop or 
   expect not tab.overflows_horizontally(css("html, .tries, .tag"))
 }
 
-test "every stall can be scrolled clear of the cart when that's at its tallest" {
+test "every stall can be scrolled clear of the dock when that's at its tallest" {
   set_time_limit(120s)
   window = open_at_size()
   tab = window.tab

@@ -76,7 +76,7 @@ test "on a phone that's held sideways, the busiest day can be seen and played" {
   expect_playable(window)
 }
 
-test "the market can be seen and played in any window from 667 by 331, with the cart at its tallest" {
+test "the market can be seen and played in any window from 667 by 331, with the dock at its tallest" {
   set_time_limit(120s)
   band = each(0..4)
   var rng = random.new(band)

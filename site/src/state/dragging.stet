@@ -81,7 +81,7 @@ fn is_inside(box: page.Rect, event: PointerEvent) -> Bool {
 fn spot_under(event: PointerEvent, held: Grip) -> Preview? {
   board = try page.rect("#board")
 
-  // On a phone, the cart lies over the bottom of the market.
+  // On an upright phone, the dock lies over the bottom of the market.
   if not is_inside(board, event) or is_inside(try page.rect("#dock"), event) { return none }
   scale = F64(geometry.width) / board.width
   word_left = (event.client_x - board.x) * scale - @held_at * F64(held.word.size * geometry.cell)

@@ -107,7 +107,7 @@ test "a drag ends even if its word is deleted on the way" {
   expect tab.count(css("#laid-beard, .loose")) == 0 and hinged(tab, "SPOON") == "OO"
 }
 
-test "on a phone, a word that's dropped on the cart doesn't land on the stall behind it" {
+test "on a phone, a word that's dropped on the dock doesn't land on the stall behind it" {
   tab = open_tab("/?day=12")
   tab.resize(390, 640)
   lay(tab, "SINGLES", 1)
@@ -295,7 +295,7 @@ test "after a run on an ordinary day, a drag lands where it was aimed, or is cal
   expect readings(tab) == before
 }
 
-// What can change the panel beside the market.
+// What can change the dock.
 type Deed = run | win | hint | slide | nothing
 
 // This is done by keys, so it needs no pointer, and the top stall's word stands in for any other.
