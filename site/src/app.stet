@@ -2,10 +2,10 @@ import icons { Icon }
 import widgets/dialog
 import widgets/shortcuts
 import widgets/toasts
-import ./panel/calendar { Calendar }
 import ./panel/dock { Dock }
 import ./panel/help { Help }
 import ./panel/loose_word { LooseWord }
+import ./panel/markets { Markets }
 import ./panel/stars { StarRow }
 import ./scene/board { Board }
 import ./scene/geometry
@@ -68,7 +68,7 @@ view Page() {
     <LooseWord/>
     <toasts.ToastList/>
     <dialog.ConfirmDialog/>
-    if @sheet == :markets { <Calendar on.close={@sheet = none}/> }
+    if @sheet == :markets { <Markets on.close={@sheet = none}/> }
     if @sheet == :help { <Help on.close={@sheet = none}/> }
   </div>
 }

@@ -1,11 +1,11 @@
 // The button that copies a prize fair's result, and what's shown if the browser won't.
 import icons { Icon }
-import widgets/dialog
 import widgets/toasts
 import ../rules/report
 import ../rules/tries { Card }
 import ../state/copier { Copier }
 import ../state/travel
+import ./titled_dialog { TitledDialog }
 
 pub view CopyResult(number: Int, card: Card) {
   var refused: Text? = none
@@ -26,15 +26,9 @@ pub view CopyResult(number: Int, card: Card) {
     <Icon name={icons.clipboard_copy}/>"Copy result"
   </button>
   if @refused is some(text) {
-    <dialog.Dialog aria-label="Your result" on.close={@refused = none}>
-      <header>
-        <h2>"Your result"</h2>
-        <button class="ghost icon" aria-label="Close" on.click={@refused = none}>
-          <Icon name={icons.x}/>
-        </button>
-      </header>
+    <TitledDialog title="Your result" on.close={@refused = none}>
       <p>"This browser wouldn't copy it, so here it is to copy by hand."</p>
       <pre class="report" tabindex="0">{text}</pre>
-    </dialog.Dialog>
+    </TitledDialog>
   }
 }

@@ -1,18 +1,12 @@
 // The dialog that explains the game.
 import icons { Icon }
-import widgets/dialog
 import widgets/shortcuts
 import ../rules/folding { Column, Crossing, Placement, Train }
 import ../state/commands { commands }
+import ./titled_dialog { TitledDialog }
 
 pub view Help(on.close) {
-  <dialog.Dialog class="help" aria-label="How to play" on.close={on.close()}>
-    <header>
-      <h2>"How to play"</h2>
-      <button class="ghost icon" aria-label="Close" on.click={on.close()}>
-        <Icon name={icons.x}/>
-      </button>
-    </header>
+  <TitledDialog class="help" title="How to play" on.close={on.close()}>
     <p>
       "Lay a word on each stall, and slide it to choose which letters hang over the rails. "
       "A train folds away the letters within its width, and the two ends are read together."
@@ -53,7 +47,7 @@ pub view Help(on.close) {
       "With a keyboard, Enter picks up a word, the arrow keys move it, and Delete takes it back."
     </p>
     <shortcuts.Sheet commands={commands}/>
-  </dialog.Dialog>
+  </TitledDialog>
 }
 
 view PrizeRules() {

@@ -1,4 +1,4 @@
-.calendar { width: min(780px, 100vw - 24px); max-width: none; }
+.markets { width: min(780px, 100vw - 24px); max-width: none; }
 
 h3 { margin: 16px 0 8px; font-size: 1.05rem; }
 

@@ -1,7 +1,5 @@
 // The dialog for choosing a market.
-import icons { Icon }
 import time
-import widgets/dialog
 import ../rules/days { days }
 import ../rules/outings { Outing }
 import ../state/play
@@ -10,18 +8,13 @@ import ../state/revealed
 import ../state/travel
 import ./prize_calendar { Mark, PrizeCalendar, standing }
 import ./stars { StarRow }
+import ./titled_dialog { TitledDialog }
 import ./transfer { Transfer }
 
-pub view Calendar(on.close) {
+pub view Markets(on.close) {
   var today = travel.today()
 
-  <dialog.Dialog class="calendar" aria-label="Markets" on.close={on.close()}>
-    <header>
-      <h2>"Markets"</h2>
-      <button class="ghost icon" aria-label="Close" on.click={on.close()}>
-        <Icon name={icons.x}/>
-      </button>
-    </header>
+  <TitledDialog class="markets" title="Markets" on.close={on.close()}>
     <div class="tickets">
       for i, day in days key i {
         <Ticket outing={:day(i + 1)} caption="Day {i + 1}" on.click={on.close()}>
@@ -47,7 +40,7 @@ pub view Calendar(on.close) {
     <PrizeFairs today={@today} on.open={on.close()}/>
     <h3>"Your progress"</h3>
     <Transfer/>
-  </dialog.Dialog>
+  </TitledDialog>
 }
 
 view PrizeFairs(today: time.Date, on.open) {

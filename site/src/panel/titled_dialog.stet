@@ -1,0 +1,15 @@
+import icons { Icon }
+import widgets/dialog
+
+// A dialog that's headed by its title and a Close button.
+pub view TitledDialog(title: Str, on.close, children: view(), ...dialog) {
+  <dialog.Dialog aria-label={title} on.close={on.close()} ...>
+    <header>
+      <h2>{title}</h2>
+      <button class="ghost icon" aria-label="Close" on.click={on.close()}>
+        <Icon name={icons.x}/>
+      </button>
+    </header>
+    children()
+  </dialog.Dialog>
+}
