@@ -13,20 +13,6 @@ test "the first hint gives the word without its fold, and the second gives the f
   expect second == Hint { help: :slide, row: 0, placement: Placement { word: "market", start: 1 } }
 }
 
-test "two hints a stall solve any day, however it was laid" (day: u8, moves: List<(u8, u8, u8)>) {
-  var game = game_of_day(Int(day) % days.size + 1)
-  for (word, row, start) in moves {
-    cart = copy game.market.cart
-    _ = game.lay(cart[Int(word) % cart.size], Int(row) % game.rows.size, Int(start) % 11)
-  }
-
-  for _ in 0..2 * game.rows.size {
-    if next(game) is some(hint) { follow(edit game, hint) }
-  }
-
-  expect takings.from_day(game) == takings.most_from_day(game.market)
-}
-
 // Every way for a word from the cart to make this stall right.
 fn right_placements(game: Game, row: Int) -> List<Placement> {
   stall = game.market.stalls[row]
@@ -90,7 +76,7 @@ fn check_hints(take game: Game) {
     }
   }
 
-  expect takings.stars(game) == 3
+  expect takings.stars(game) == 3 and takings.from_day(game) == takings.most_from_day(game.market)
   expect undone == unavoidable
 }
 

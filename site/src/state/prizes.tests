@@ -153,7 +153,7 @@ type Deed =
   | clear_and_undo
   | reload
 
-// The ticket's rules, on what the page shows. A try is what the timetable read, or none for a hint.
+// The rules of tries, on what the page shows. A try is what the timetable read, or none for a hint.
 data Model { used: List<List<Text>?> = [], result: Text = "" }
 
 fn Model.use(edit self, shown: List<Text>?, is_win: Bool) {
