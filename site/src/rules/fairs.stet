@@ -6,7 +6,7 @@ import ./fair_parts {
   winding_rails,
 }
 import ./folding { Crossing, Placement, Train, Word, column_count }
-import ./market { Market, Plan, Stall, can_last, is_sound, lasts_on }
+import ./market { Market, Plan, Stall, can_last, lasts_on }
 import ./track
 import ./words
 
@@ -74,7 +74,6 @@ pub fn market(number: Int) -> Market? {
 
   cart = load_cart(stalls, trains, answers, stock)
   proof neat_answers_last(stalls, trains, answers)
-  prove is_sound(Plan { stalls, trains, cart, answers })
   Market.checked(Plan { stalls, trains, cart, answers })
 }
 

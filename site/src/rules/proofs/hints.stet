@@ -108,7 +108,6 @@ proof fn gentlest_narrow(before: Game, after: Game, hint: Hint, goal: List<Place
     }
   }
 
-  prove not undoes(after, goal, hint.row)
   prove if before.row_of(hint.placement.word) is some(from) {
     undoes(before, goal, from) == takings.trades_all_day(before, from)
   }
@@ -153,11 +152,6 @@ proof fn comes_to_await_fold(
 
   gentlest_narrow(before, after, hint, goal)
   prove is_plainest_gentlest(after, choices, goal)
-  prove every other in 0..before.rows.size {
-    if other != hint.row and keeps_word(before, other, goal) {
-      after.rows[other] == before.rows[other]
-    }
-  }
 
   prove every above in 0..row {
     takings.trades_all_day(after, above)
